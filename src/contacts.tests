@@ -1,0 +1,57 @@
+import random
+
+fn contact(address: Address, age: Size) -> Contact { Contact { address, age } }
+
+// Node 0's list, with three places and an age limit of 10.
+fn list_of(contacts: [Contact]) -> ContactList {
+  var list = ContactList(0, 3, 10)
+  list.merge(contacts, [])
+  list
+}
+
+test "a list turns away its owner, duplicates, stale contacts and what doesn't fit" {
+  list = list_of([
+    contact(0, 1),
+    contact(1, 5),
+    contact(1, 2),
+    contact(2, 11),
+    contact(3, 10),
+    contact(4, 0),
+    contact(5, 0),
+  ])
+  expect list.contacts == [contact(1, 5), contact(3, 10), contact(4, 0)]
+}
+
+test "free places are filled before a contact that was given away is replaced" {
+  var list = list_of([contact(1, 1), contact(2, 2)])
+  list.merge([contact(3, 3)], [1])
+  expect list.contacts == [contact(1, 1), contact(2, 2), contact(3, 3)]
+
+  // Node 9 was given away too, but has left the list since.
+  list.merge([contact(4, 4), contact(5, 5)], [1, 9])
+  expect list.contacts == [contact(4, 4), contact(2, 2), contact(3, 3)]
+}
+
+test "an address that goes both ways stays, at the age that it had" {
+  var list = list_of([contact(1, 9), contact(2, 2), contact(3, 3)])
+  list.merge([contact(4, 4), contact(1, 0)], [2, 1])
+  expect list.contacts == [contact(1, 9), contact(4, 4), contact(3, 3)]
+}
+
+test "a contact is retired once it passes the age limit" {
+  var list = list_of([contact(1, 9), contact(2, 10)])
+  list.grow_older()
+  expect list.contacts == [contact(1, 10)]
+}
+
+test "the first of equally old contacts is the oldest" {
+  expect list_of([]).oldest() is none
+  expect list_of([contact(1, 2), contact(2, 7), contact(3, 7)]).oldest() == 2
+}
+
+test "a pick has as many different contacts as it can, but not the recipient" (seed: u32) {
+  var rng = random.new(seed)
+  list = list_of([contact(1, 1), contact(2, 2), contact(3, 3)])
+  expect list.pick(5, 2, edit rng).map(picked => picked.address).sorted() == [1, 3]
+  expect list.pick(2, 9, edit rng).size == 2
+}
