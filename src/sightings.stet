@@ -1,0 +1,59 @@
+// Estimates how many nodes there are from how often the same address turns up.
+//
+// If addresses are drawn evenly from n nodes, one pair of sightings in n is a match. So the number
+// of pairs divided by the number of matches estimates n.
+import ./contacts { Address, Positive }
+
+// `repeats` counts the sightings of an address that had been sighted before.
+pub type Estimate = not_yet(repeats: Int) | about(nodes: Int)
+
+data Sighting { address: Address, round: Int }
+
+pub type Sightings { seen: List<Sighting> }
+
+pub fn Sightings.new() -> Sightings { Sightings { seen: [] } }
+
+pub fn Sightings.record(edit self, address: Address, round: Int) {
+  @seen.push(Sighting { address, round })
+}
+
+// Old sightings have to go, or the estimate would still count nodes that failed long ago.
+pub fn Sightings.forget_before(edit self, round: Int) {
+  @seen.retain(sighting => sighting.round >= round)
+}
+
+pub fn Sightings.addresses(self) -> List<Address> { @seen.map(sighting => sighting.address) }
+
+pub spec fn repeats_in(addresses: [Address]) -> Int {
+  last = addresses.last() else return 0
+  earlier = addresses[..addresses.size - 1]
+  repeats_in(earlier) + if earlier.has(last) { 1 } else { 0 }
+}
+
+// Estimates the size of the cluster from a node's sightings of others.
+pub fn estimate(addresses: [Address], min_repeats: Positive) -> Estimate {
+  claim (result is :not_yet(_)) == (repeats_in(addresses) < min_repeats)
+  claim if result is :not_yet(repeats) { repeats == repeats_in(addresses) }
+
+  // However the sightings fall, there's never an estimate from addresses that all differ.
+  claim if addresses.all_distinct(address => address) { result is :not_yet(_) }
+
+  var times_seen = Map<Address, Size>(), repeats = 0, matches = 0
+  for at, address in addresses {
+    invariant every other: Address { times_seen.has(other) == addresses[..at].has(other) }
+    invariant every _, times in times_seen { times > 0 }
+    invariant repeats == repeats_in(addresses[..at])
+
+    earlier = times_seen.get(address) else 0
+    if earlier > 0 { repeats += 1 }
+    matches += earlier
+    times_seen[address] = earlier + 1
+  }
+
+  if repeats < min_repeats { return :not_yet(repeats) }
+
+  // A few addresses that keep turning up can take the ratio below the number that were seen.
+  pairs = addresses.size * (addresses.size - 1) / 2
+  others = max((pairs + matches / 2) / matches, times_seen.size)
+  :about(others + 1)
+}
