@@ -1,0 +1,146 @@
+// The rules that each node follows. A node reacts to two things, a tick of its own clock and a
+// message, and answers each with at most one message. It never needs to know another node's time.
+import random
+import ./contacts { Address, Contact, ContactList, Positive }
+import ./sightings { Estimate, Sightings }
+
+// A node starts one swap in each round.
+pub const ticks_per_round = 10
+
+// Once in this many rounds, a node swaps with an introducer in place of its oldest contact. Nothing
+// else would bring two sides together once they had retired each other's addresses.
+pub const check_in_rounds = 20
+
+pub data Settings {
+  list_limit: Positive,
+  swap_size: Positive,
+  max_age_rounds: Positive,
+  memory_rounds: Positive,
+  min_repeats: Positive,
+  max_delay_ticks: Positive,  // The network delivers a message within this time, or not at all.
+}
+
+pub type Kind = request | reply
+
+// A message also stands for its sender's own address, at age 0. `round` is the round in which the
+// swap began, by the clock of the node that began it.
+pub data Message { kind: Kind, from: Address, to: Address, round: Int, contacts: List<Contact> }
+
+// A swap that's waiting for its reply.
+data Swap { partner: Address, round: Int, given: List<Address> }
+
+pub type Node {
+  pub readonly settings: Settings,
+  pub readonly list: ContactList,
+  introducers: List<Address>,
+  sightings: Sightings,
+  ticks: Size,
+  pending: Swap?,
+}
+
+// `phase` is how far the node's clock is into its first round.
+pub fn Node.new(address: Address, settings: Settings, introducers: [Address], phase: Size) -> Node {
+  require phase < ticks_per_round
+
+  Node {
+    settings,
+    list: ContactList(address, settings.list_limit, settings.max_age_rounds * ticks_per_round),
+    introducers: introducers.filter(introducer => introducer != address),
+    sightings: Sightings(),
+    ticks: phase,
+    pending: none,
+  }
+}
+
+// Returns a random partner for a gossip protocol, or none if the node knows nobody.
+pub fn Node.sample(self, edit rng: random.Rng) -> Address? { rng.choice(@list.contacts)?.address }
+
+pub fn Node.estimate(self) -> Estimate {
+  sightings.estimate(@sightings.addresses(), @settings.min_repeats)
+}
+
+fn Node.round(self) -> Int { @ticks / ticks_per_round }
+
+// Adding the address keeps nodes that joined together from checking in together.
+fn Node.is_check_in_due(self) -> Bool {
+  @round() == 1 or (@round() + @list.owner) % check_in_rounds == 0
+}
+
+fn Node.choose_partner(self, edit rng: random.Rng) -> Address? {
+  if @is_check_in_due() { return rng.choice(@introducers) else @list.oldest() }
+  @list.oldest() else rng.choice(@introducers)
+}
+
+// Lets one tick pass, and returns a request if a new round begins.
+pub fn Node.tick(edit self, edit rng: random.Rng) -> Message? {
+  @list.grow_older()
+  @ticks += 1
+  if @ticks % ticks_per_round != 0 { return none }
+
+  @sightings.forget_before(@round() - @settings.memory_rounds)
+  @start_swap(edit rng)
+}
+
+// The partner leaves the list at once, so one that's dead is retired without a timeout. What's
+// offered stays until the reply replaces it, so a swap that's lost costs nothing more.
+fn Node.start_swap(edit self, edit rng: random.Rng) -> Message? {
+  @pending = none
+  partner = try @choose_partner(edit rng)
+  @list.remove(partner)
+
+  // The node's own address takes the last place in the swap.
+  offered = @list.pick(@settings.swap_size - 1, partner, edit rng)
+  @pending = Swap { partner, round: @round(), given: addresses_of(offered) }
+  Message { kind: :request, from: @list.owner, to: partner, round: @round(), contacts: offered }
+}
+
+// Takes in a message, and returns the reply if it's a request.
+pub fn Node.receive(edit self, message: Message, edit rng: random.Rng) -> Message? {
+  passed = after_transit(message.contacts, @settings.max_delay_ticks, @list.max_age)
+
+  // The sender is no sighting. It chose this node, so it isn't a random draw.
+  for contact in passed {
+    if contact.address != @list.owner { @sightings.record(contact.address, @round()) }
+  }
+
+  // Hearing from a node directly is the only thing that renews its address.
+  sender = Contact { address: message.from, age: @settings.max_delay_ticks }
+  @list.remove(sender.address)
+  match message.kind {
+    :request => {
+      offered = @list.pick(@settings.swap_size, message.from, edit rng)
+      @list.merge([sender] + passed, addresses_of(offered))
+      Message {
+        kind: :reply,
+        from: @list.owner,
+        to: message.from,
+        round: message.round,
+        contacts: offered,
+      }
+    }
+    :reply => {
+      given = @finish_swap(message)
+      @list.merge(passed, given)
+      @list.merge([sender], [])
+      none
+    }
+  }
+}
+
+// Returns the addresses that a reply may replace. A late or repeated one may only fill free places.
+fn Node.finish_swap(edit self, reply: Message) -> List<Address> {
+  swap = @pending else return []
+  if swap.partner != reply.from or swap.round != reply.round { return [] }
+  @pending = none
+  swap.given
+}
+
+// A node can't tell how long a message took, so it assumes the longest. Otherwise an address that
+// kept moving would age more slowly than one that stayed put.
+fn after_transit(sent: [Contact], max_delay: Positive, max_age: Size) -> List<Contact> {
+  sent
+    .filter(contact => contact.age <= max_age - max_delay)
+    .map(contact => Contact { ..contact, age: contact.age + max_delay })
+}
+
+fn addresses_of(offered: [Contact]) -> List<Address> { offered.map(contact => contact.address) }

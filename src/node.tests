@@ -1,0 +1,125 @@
+import random
+import ./contacts { Address, Contact }
+
+const small = Settings {
+  list_limit: 3,
+  swap_size: 2,
+  max_age_rounds: 10,
+  memory_rounds: 2,
+  min_repeats: 2,
+  max_delay_ticks: 3,
+}
+
+fn contact(address: Address, age: Size) -> Contact { Contact { address, age } }
+
+fn message(kind: Kind, from: Address, passed: List<Contact>, round: Int = 0) -> Message {
+  Message { kind, from, to: 0, round, contacts: passed }
+}
+
+fn Node.known(self) -> List<Address> { addresses_of(@list.contacts).sorted() }
+
+// Runs the node to the start of its next round.
+fn Node.next_request(edit self, edit rng: random.Rng) -> Message? {
+  for _ in 1..ticks_per_round { expect @tick(edit rng) is none }
+  @tick(edit rng)
+}
+
+// Node 0, which knows 1, 2 and 3, of which 2 is the oldest.
+fn full_node(edit rng: random.Rng) -> Node {
+  var node = Node(0, small, [], 0)
+  _ = node.receive(message(:request, 1, [contact(2, 20), contact(3, 5)]), edit rng)
+  expect node.list.contacts == [contact(1, 3), contact(2, 23), contact(3, 8)]
+  node
+}
+
+test "a swap trades the oldest contact and what was offered for what comes back" (seed: u32) {
+  var rng = random.new(seed), node = full_node(edit rng)
+  request = node.next_request(edit rng) else panic("no request")
+  expect request.to == 2
+  expect request.contacts == [contact(1, 13)] or request.contacts == [contact(3, 18)]
+
+  reply = message(:reply, 2, [contact(7, 1), contact(8, 2)], request.round)
+  expect node.receive(reply, edit rng) is none
+  kept = if request.contacts[0].address == 1 { 3 } else { 1 }
+  expect node.known() == [kept, 7, 8]
+}
+
+test "a request is answered from the list as it was, and replaces what's given" (seed: u32) {
+  var rng = random.new(seed), node = full_node(edit rng)
+  reply = node.receive(message(:request, 7, [contact(8, 4)], 5), edit rng) else panic("no reply")
+  expect reply is Message { kind: :reply, from: 0, to: 7, round: 5, .. }
+  expect reply.contacts.size == 2
+  expect (node.known() + addresses_of(reply.contacts)).sorted() == [1, 2, 3, 7, 8]
+  expect node.list.contacts.has(contact(7, 3)) and node.list.contacts.has(contact(8, 7))
+}
+
+test "a lost swap costs only the partner, and its late reply replaces nothing" (seed: u32) {
+  var rng = random.new(seed), node = full_node(edit rng)
+  lost = node.next_request(edit rng) else panic("no request")
+  expect node.known() == [1, 3]
+  expect node.next_request(edit rng)?.to == 3
+
+  passed: List<Contact> = [contact(7, 0), contact(8, 0), contact(9, 0)]
+  _ = node.receive(message(:reply, 2, passed, lost.round), edit rng)
+  expect node.known() == [1, 7, 8]
+}
+
+test "a partner that answers is kept if there's room" {
+  var rng = random.new(0), node = Node(0, small, [5], 0)
+  request = node.next_request(edit rng) else panic("no request")
+  _ = node.receive(message(:reply, 5, [], request.round), edit rng)
+  expect node.list.contacts == [contact(5, 3)]
+}
+
+test "only an address's owner can renew it" {
+  var rng = random.new(0), node = full_node(edit rng)
+  _ = node.receive(message(:reply, 1, [contact(2, 0)]), edit rng)
+  expect node.list.contacts.has(contact(2, 23))
+  _ = node.receive(message(:reply, 2, []), edit rng)
+  expect node.list.contacts.has(contact(2, 3))
+}
+
+test "an address that passes the age limit on its way is dropped" {
+  var rng = random.new(0), node = Node(0, small, [], 0)
+  _ = node.receive(
+    message(:reply, 1, [contact(2, 98), contact(3, 97), contact(4, 1 << 56)]),
+    edit rng,
+  )
+  expect node.known() == [1, 3]
+}
+
+test "a node asks its introducer at first, at each check-in, and when it knows nobody" {
+  var rng = random.new(0), node = Node(0, small, [0, 9], 0), asked_in = List<Int>()
+  for round in 1..=42 {
+    if round != 30 { _ = node.receive(message(:reply, 1, []), edit rng) }
+    if node.next_request(edit rng)?.to == 9 { asked_in.push(round) }
+  }
+
+  expect asked_in == [1, 20, 30, 40]
+}
+
+test "a node has an estimate only while it remembers enough repeats" {
+  var rng = random.new(0), node = Node(0, small, [], 0)
+  expect node.estimate() == :not_yet(0)
+
+  // Neither the sender nor the node itself is a sighting.
+  for _ in 0..2 {
+    _ = node.receive(message(:reply, 1, [contact(0, 0), contact(2, 0)]), edit rng)
+  }
+
+  expect node.estimate() == :not_yet(1)
+  _ = node.receive(message(:reply, 1, [contact(2, 0)]), edit rng)
+  for _ in 0..2 { _ = node.next_request(edit rng) }
+  expect node.estimate() == :about(2)
+  _ = node.next_request(edit rng)
+  expect node.estimate() == :not_yet(0)
+}
+
+test "samples are drawn evenly from the list" {
+  var rng = random.new(0), node = full_node(edit rng)
+  expect Node(0, small, [9], 0).sample(edit rng) is none
+  samples = List.filled_by(3000, _ => node.sample(edit rng))
+  for address in 1..=3 {
+    expect 900 < samples.count(sample => sample == address) < 1100
+  }
+}
