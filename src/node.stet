@@ -37,10 +37,30 @@ pub type Node {
   ticks: Size,
   pending: Swap?,
 }
+  claim @list.limit == @settings.list_limit
+  claim @list.max_age == @settings.max_age_rounds * ticks_per_round
+  claim every method {
+    @list.owner == old @list.owner and @settings == old @settings
+  }
+
+// Says that `contact` is one of `originals`, made older by exactly `ticks`.
+spec fn is_aged_copy(contact: Contact, originals: [Contact], ticks: Int) -> Bool {
+  any original in originals {
+    contact.address == original.address and contact.age == original.age + ticks
+  }
+}
+
+spec fn is_at_least(listed: [Contact], address: Address, age: Int) -> Bool {
+  every contact in listed {
+    if contact.address == address { contact.age >= age }
+  }
+}
 
 // `phase` is how far the node's clock is into its first round.
 pub fn Node.new(address: Address, settings: Settings, introducers: [Address], phase: Size) -> Node {
   require phase < ticks_per_round
+  claim result.list.owner == address and result.list.contacts.is_empty()
+  claim result.settings == settings
 
   Node {
     settings,
@@ -56,6 +76,9 @@ pub fn Node.new(address: Address, settings: Settings, introducers: [Address], ph
 pub fn Node.sample(self, edit rng: random.Rng) -> Address? { rng.choice(@list.contacts)?.address }
 
 pub fn Node.estimate(self) -> Estimate {
+  claim (result is :not_yet(_))
+    == (sightings.repeats_in(@sightings.addresses()) < @settings.min_repeats)
+
   sightings.estimate(@sightings.addresses(), @settings.min_repeats)
 }
 
@@ -73,6 +96,29 @@ fn Node.choose_partner(self, edit rng: random.Rng) -> Address? {
 
 // Lets one tick pass, and returns a request if a new round begins.
 pub fn Node.tick(edit self, edit rng: random.Rng) -> Message? {
+  // Every address that's kept or sent is one tick older.
+  claim every contact in @list.contacts { is_aged_copy(contact, old @list.contacts, 1) }
+  claim if result is some(request) {
+    request.from == @list.owner
+      and every contact in request.contacts { is_aged_copy(contact, old @list.contacts, 1) }
+  }
+
+  // A node that knows anyone starts a swap in each round. Unless it's checking in, no contact that
+  // it keeps is older than its partner.
+  claim if @ticks % ticks_per_round == 0 and not @list.contacts.is_empty() { result is not none }
+  claim if result is some(request) and not @is_check_in_due() {
+    every kept in @list.contacts {
+      any partner in old @list.contacts {
+        partner.address == request.to and partner.age + 1 >= kept.age
+      }
+    }
+  }
+
+  // However long a reply stays away, only the partner and stale contacts leave the list.
+  claim every before in old @list.contacts {
+    @list.has(before.address) or before.age == @list.max_age or result?.to == before.address
+  }
+
   @list.grow_older()
   @ticks += 1
   if @ticks % ticks_per_round != 0 { return none }
@@ -96,6 +142,26 @@ fn Node.start_swap(edit self, edit rng: random.Rng) -> Message? {
 
 // Takes in a message, and returns the reply if it's a request.
 pub fn Node.receive(edit self, message: Message, edit rng: random.Rng) -> Message? {
+  // A contact is unchanged, or is the sender, or was passed and has been charged for the trip.
+  claim every contact in @list.contacts {
+    (old @list.contacts).has(contact)
+      or contact.address == message.from and contact.age == @settings.max_delay_ticks
+      or is_aged_copy(contact, message.contacts, @settings.max_delay_ticks)
+  }
+
+  // Nobody can make another's address look younger than this node already knew it to be.
+  claim every before in old @list.contacts {
+    before.address == message.from or is_at_least(@list.contacts, before.address, before.age)
+  }
+
+  // Each request is answered, with contacts at the age that they had here.
+  claim (result is not none) == (message.kind == :request)
+  claim if result is some(reply) {
+    reply.from == @list.owner
+      and reply.to == message.from
+      and every contact in reply.contacts { (old @list.contacts).has(contact) }
+  }
+
   passed = after_transit(message.contacts, @settings.max_delay_ticks, @list.max_age)
 
   // The sender is no sighting. It chose this node, so it isn't a random draw.
