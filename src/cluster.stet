@@ -1,0 +1,137 @@
+// Runs many nodes on the simulated network. This module sees the truth, and the nodes never do.
+import random
+import ./contacts { Address, Positive }
+import ./network { Network, Percent }
+import ./node { Message, Node, Settings, ticks_per_round }
+
+// A new node has more than one introducer, so that it can still get back in when some have failed.
+const introducer_count = 3
+
+// Every node is on the main side unless there's a split.
+pub type Side = main | cut_off
+
+// `node` is none once it has failed. Its side still decides where its last messages can go.
+pub data Member { node: Node?, side: Side }
+
+// A swap is lost halfway if its partner has acted on the request and the reply never arrives.
+pub data SwapCounts {
+  started: Size = 0,
+  answered: Size = 0,
+  lost_outbound: Size = 0,
+  lost_halfway: Size = 0,
+}
+
+pub type Cluster {
+  pub readonly settings: Settings,
+  pub readonly members: List<Member>,  // An address is an index here, and is never used again.
+  pub readonly network: Network,
+  pub readonly round: Size,
+  pub readonly swaps: SwapCounts,
+  rng: random.Rng,
+}
+
+pub fn Cluster.new(settings: Settings, seed: Int) -> Cluster {
+  Cluster {
+    settings,
+    members: [],
+    network: Network(settings.max_delay_ticks),
+    round: 0,
+    swaps: SwapCounts {},
+    rng: random.new(seed),
+  }
+}
+
+pub fn Cluster.is_live(self, address: Address) -> Bool { @members[address].node is not none }
+
+pub fn Cluster.is_same_side(self, a: Address, b: Address) -> Bool {
+  @members[a].side == @members[b].side
+}
+
+pub fn Cluster.live_addresses(self) -> List<Address> {
+  var live = List<Address>()
+  for address in 0..@members.size {
+    if @is_live(address) { live.push(address) }
+  }
+
+  live
+}
+
+// Each new node is introduced to live nodes that came before it, and starts on the first one's
+// side.
+pub fn Cluster.join(edit self, count: Positive) {
+  var live = @live_addresses()
+  for _ in 0..count {
+    introducers = @rng.sample(live, introducer_count)
+    side = if introducers.first() is some(first) { @members[first].side } else { Side.main }
+    address = @members.size
+    phase = @rng.below(ticks_per_round)
+    @members.push(Member { node: Node(address, @settings, introducers, phase), side })
+    live.push(address)
+  }
+}
+
+// Chooses a share of the live nodes at random, rounded down.
+fn Cluster.choose(edit self, share: Percent) -> List<Address> {
+  live = @live_addresses()
+  @rng.sample(live, live.size * share / 100)
+}
+
+// Stops a share of the live nodes without warning, and returns their addresses.
+pub fn Cluster.fail_nodes(edit self, share: Percent) -> List<Address> {
+  failed = @choose(share)
+  for address in failed { @members[address].node = none }
+  failed
+}
+
+// Cuts a share of the live nodes off from the rest, and returns how many that is.
+pub fn Cluster.split(edit self, share: Percent) -> Size {
+  chosen = @choose(share)
+  for address in chosen { @members[address].side = :cut_off }
+  chosen.size
+}
+
+pub fn Cluster.heal(edit self) {
+  for edit member in @members { member.side = :main }
+}
+
+pub fn Cluster.set_loss(edit self, loss: Percent) { @network.loss = loss }
+
+pub fn Cluster.run_round(edit self) {
+  for _ in 0..ticks_per_round { @tick() }
+  @round += 1
+}
+
+fn Cluster.tick(edit self) {
+  arriving = @network.tick(edit @rng)
+  var requests = List<Message>()
+  for edit member in @members {
+    if edit member.node is some(running) and running.tick(edit @rng) is some(request) {
+      requests.push(request)
+    }
+  }
+
+  @swaps.started += requests.size
+  for request in take requests { @send(request) }
+  for message in arriving { @deliver(message) }
+}
+
+fn Cluster.send(edit self, take message: Message) {
+  kind = message.kind
+  if not @network.send(message, edit @rng) { @swaps.count_lost(kind) }
+}
+
+fn Cluster.deliver(edit self, message: Message) {
+  if @is_same_side(message.from, message.to) and edit @members[message.to].node is some(recipient) {
+    if message.kind == :reply { @swaps.answered += 1 }
+    if recipient.receive(message, edit @rng) is some(reply) { @send(reply) }
+  } else {
+    @swaps.count_lost(message.kind)
+  }
+}
+
+fn SwapCounts.count_lost(edit self, kind: node.Kind) {
+  match kind {
+    :request => @lost_outbound += 1
+    :reply => @lost_halfway += 1
+  }
+}

@@ -1,0 +1,113 @@
+import ./contacts { Address, Contact }
+import ./network { Percent }
+import ./node { Settings, ticks_per_round }
+
+type Small = Int where 1 <= it <= 6
+type Delay = Int where 1 <= it <= 25
+type Event = join(Small) | fail_nodes(Percent) | split(Percent) | heal | loss(Percent) | run(Small)
+type Events = List<Event> where it.size <= 16
+
+const modest = Settings {
+  list_limit: 8,
+  swap_size: 3,
+  max_age_rounds: 16,
+  memory_rounds: 10,
+  min_repeats: 5,
+  max_delay_ticks: 3,
+}
+
+fn Cluster.run(edit self, rounds: Int) {
+  for _ in 0..rounds { @run_round() }
+}
+
+fn Cluster.contacts_of(self, address: Address) -> List<Contact> {
+  if @members[address].node is some(running) { running.list.contacts } else { [] }
+}
+
+// Counts the contacts, in all lists, for which `matches(holder, address)` is true.
+fn Cluster.count_links(self, matches: fn(Address, Address) -> Bool) -> Int {
+  @live_addresses().sum(holder => @contacts_of(holder).count(held => matches(holder, held.address)))
+}
+
+fn settled(size: Positive, seed: Int) -> Cluster {
+  var cluster = Cluster(modest, seed)
+  cluster.join(size)
+  cluster.run(25)
+  cluster
+}
+
+// Checks each list against the truth. `failed_at` has the tick at which each dead node failed.
+fn Cluster.expect_rules(self, now: Int, failed_at: Map<Address, Int>) {
+  for holder in @live_addresses() {
+    held = @contacts_of(holder)
+    expect held.size <= @settings.list_limit
+    expect Set.of(held.map(contact => contact.address) + [holder]).size == held.size + 1
+    for contact in held {
+      expect contact.age <= @settings.max_age_rounds * ticks_per_round
+      if failed_at.get(contact.address) is some(tick) { expect contact.age >= now - tick }
+    }
+  }
+
+  var in_flight = 0
+  @network.each_in_flight(_ => { in_flight += 1 })
+  expect @swaps.started == @swaps.answered + @swaps.lost_outbound + @swaps.lost_halfway + in_flight
+}
+
+test "whatever happens, lists keep their rules and a dead node looks as old as it is" (
+  seed: u32,
+  list_limit: Small,
+  swap_size: Small,
+  max_age_rounds: Small,
+  max_delay_ticks: Delay,
+  events: Events,
+) {
+  settings = Settings { ..modest, list_limit, swap_size, max_age_rounds, max_delay_ticks }
+  var cluster = Cluster(settings, seed), now = 0, failed_at = Map<Address, Int>()
+  start: List<Event> = [:join(6), :join(6), :run(6), :fail_nodes(25)]
+  for event in start + events + [:run(6)] {
+    match event {
+      :join(count) => cluster.join(count)
+      :fail_nodes(share) => for address in cluster.fail_nodes(share) { failed_at[address] = now }
+      :split(share) => { _ = cluster.split(share) }
+      :heal => cluster.heal()
+      :loss(share) => cluster.set_loss(share)
+      :run(rounds) => for _ in 0..rounds * ticks_per_round {
+        cluster.tick()
+        now += 1
+        cluster.expect_rules(now, failed_at)
+      }
+    }
+  }
+}
+
+test "lists fill up, and stay nearly full when many swaps are lost halfway" {
+  var cluster = settled(60, 1)
+  expect cluster.count_links((_, _) => true) >= 60 * 7
+  expect cluster.swaps.lost_outbound == 0 and cluster.swaps.lost_halfway == 0
+
+  cluster.set_loss(30)
+  cluster.run(40)
+  expect cluster.count_links((_, _) => true) >= 60 * 7
+  expect 400 < cluster.swaps.lost_halfway < 600  // It should be near 60 * 40 * 0.7 * 0.3.
+}
+
+test "the dead are gone from every list by the age limit" {
+  var cluster = settled(60, 2)
+  expect cluster.fail_nodes(75).size == 45
+  expect cluster.count_links((_, address) => not cluster.is_live(address)) > 0
+  cluster.run(modest.max_age_rounds + 1)
+  expect cluster.count_links((_, address) => not cluster.is_live(address)) == 0
+}
+
+test "the sides of a split forget each other, and mix again once it heals" {
+  var cluster = settled(60, 3)
+  expect cluster.split(50) == 30
+  cluster.join(10)
+  cluster.run(modest.max_age_rounds + 1)
+  sides = cluster.members.map(member => member.side)
+  expect cluster.count_links((holder, address) => sides[holder] != sides[address]) == 0
+
+  cluster.heal()
+  cluster.run(40)
+  expect cluster.count_links((holder, address) => sides[holder] != sides[address]) > 70 * 3
+}
