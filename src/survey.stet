@@ -1,0 +1,85 @@
+// Measures one side of the cluster against the truth. Outside a split, that's the whole cluster.
+import graph
+import math
+import sorted
+import ./cluster { Cluster, Side }
+import ./contacts { Address }
+import ./sightings { Estimate }
+
+// How many of the side's lists hold each of its live nodes.
+pub data KnownBy { least: Int, mean: F64, most: Int, deviation: F64 }
+
+// A miss is the distance from the number of live nodes, as a fraction of that number.
+pub data Accuracy { median: F64, median_miss: F64, ninetieth_miss: F64 }
+
+pub data Survey {
+  live: Int,
+  islands: Int,  // groups of nodes with no contact between them, in either direction
+  known_by: KnownBy?,
+  contacts: Int,
+  dead_contacts: Int,
+  cut_off_contacts: Int,  // live, but on the other side
+  estimating: Int,
+  accuracy: Accuracy?,
+}
+
+// What a live node believes.
+data Beliefs { address: Address, known: List<Address>, estimate: Estimate }
+
+pub fn of_side(whole: Cluster, side: Side) -> Survey {
+  var nodes = List<Beliefs>()
+  for address, member in whole.members {
+    if member.side == side and member.node is some(running) {
+      known = running.list.contacts.map(contact => contact.address)
+      nodes.push(Beliefs { address, known, estimate: running.estimate() })
+    }
+  }
+
+  measure(nodes, address => whole.is_live(address))
+}
+
+fn measure(nodes: [Beliefs], is_live: fn(Address) -> Bool) -> Survey {
+  var places = Map<Address, Int>()
+  for place, beliefs in nodes { places[beliefs.address] = place }
+
+  var holders = List.filled(nodes.size, 0), groups = graph.UnionFind()
+  var islands = nodes.size, dead_contacts = 0, cut_off_contacts = 0
+  for place, beliefs in nodes {
+    for address in beliefs.known {
+      if places.get(address) is some(other) {
+        holders[other] += 1
+        if groups.union(place, other) { islands -= 1 }
+      } else if is_live(address) {
+        cut_off_contacts += 1
+      } else {
+        dead_contacts += 1
+      }
+    }
+  }
+
+  estimates = nodes.filter_map(beliefs => if beliefs.estimate is :about(n) { F64(n) } else { none })
+  Survey {
+    live: nodes.size,
+    islands,
+    known_by: spread(holders),
+    contacts: nodes.sum(beliefs => beliefs.known.size),
+    dead_contacts,
+    cut_off_contacts,
+    estimating: estimates.size,
+    accuracy: accuracy(estimates, F64(nodes.size)),
+  }
+}
+
+fn spread(holders: [Int]) -> KnownBy? {
+  least = try holders.min()
+  most = try holders.max()
+  mean = F64(holders.sum()) / F64(holders.size)
+  variance = math.sum_of(holders, count => (F64(count) - mean).powi(2)) / F64(holders.size)
+  KnownBy { least, mean, most, deviation: variance.sqrt() }
+}
+
+fn accuracy(estimates: [F64], truth: F64) -> Accuracy? {
+  middle = try sorted.quantiles(estimates, [0.5])
+  misses = try sorted.quantiles(estimates.map(guess => (guess - truth).abs() / truth), [0.5, 0.9])
+  Accuracy { median: middle[0], median_miss: misses[0], ninetieth_miss: misses[1] }
+}
