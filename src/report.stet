@@ -23,7 +23,7 @@ const columns: List<(Text, Int)> = [
   ("miss90", 7),
 ]
 
-pub const groups = "                            ------ known by -----  --- contacts -  ---------- estimates ---------"
+pub const groups = "                           ------- known by ------ --- contacts -- ---------- estimates ----------"
 
 pub fn headings() -> Text { line_up(columns.map(((title, _)) => title)) }
 

@@ -1,0 +1,55 @@
+// Carries out a plan on a cluster, and reports on it line by line.
+import ./cluster { Cluster }
+import ./contacts { Positive }
+import ./lingering { Lingering }
+import ./node { Settings }
+import ./plan { Step }
+import ./report
+import ./survey
+
+pub fn run(steps: [Step], settings: Settings, seed: Int, row_every: Positive, print: fn(Str)) {
+  var whole = Cluster(settings, seed), lingering = Lingering()
+  print(report.groups)
+  print(report.headings())
+  for step in steps {
+    match step {
+      :run(rounds) => for done in 1..=rounds {
+        whole.run_round()
+        lingering.observe(whole)
+        if whole.round % row_every == 0 or done == rounds { print_rows(whole, print) }
+      }
+      :join(count) => {
+        whole.join(count)
+        print("-- {report.nodes(count)} joined")
+      }
+      :fail_nodes(share) => {
+        failed = whole.fail_nodes(share)
+        print("-- {report.nodes(failed.size)} failed")
+        lingering.follow(failed, whole)
+      }
+      :split(share) =>
+        print("-- the network split, with {report.nodes(whole.split(share))} on side B")
+      :heal => {
+        whole.heal()
+        print("-- the split healed")
+      }
+      :loss(share) => {
+        whole.set_loss(share)
+        print("-- the network now loses {share}% of messages")
+      }
+      :show(address) => print("-- {report.node_line(whole, address)}")
+    }
+  }
+
+  print("")
+  for outcome in lingering.outcomes(whole.round) { print(report.linger_line(outcome)) }
+  print(report.swaps_line(whole.swaps))
+}
+
+fn print_rows(whole: Cluster, print: fn(Str)) {
+  is_split = whole.members.any(member => member.side == :cut_off)
+  print(report.row(whole.round, if is_split { "A" } else { "all" }, survey.of_side(whole, :main)))
+  if is_split {
+    print(report.row(whole.round, "B", survey.of_side(whole, :cut_off)))
+  }
+}
