@@ -40,17 +40,17 @@ pub fn ContactList.oldest(self) -> Address? {
   @contacts.max_by(contact => contact.age)?.address
 }
 
-// Chooses up to `count` contacts at random to pass to `recipient`, who has no use for its own.
+// Chooses up to `count` contacts at random.
 pub fn ContactList.pick(
   self,
   count: Size,
-  recipient: Address,
+  excluded: [Address],
   edit rng: random.Rng,
 ) -> List<Contact> {
   claim result.size <= count
-  claim every contact in result { @contacts.has(contact) and contact.address != recipient }
+  claim every contact in result { @contacts.has(contact) and not excluded.has(contact.address) }
 
-  var others = @contacts.filter(contact => contact.address != recipient)
+  var others = @contacts.filter(contact => not excluded.has(contact.address))
   var picked = List<Contact>()
   while picked.size < count and not others.is_empty() {
     picked.push(others.swap_remove(rng.below(others.size)))
@@ -100,6 +100,9 @@ pub fn ContactList.merge(edit self, received: [Contact], given: [Address]) {
 
   // An address that went both ways stays, or both nodes might drop it.
   var spare = given.filter(address => not received.any(contact => contact.address == address))
+
+  // The other node takes them in from the first, so those are the ones to give up first.
+  spare.reverse()
   for contact in received {
     invariant every address in spare {
       given.has(address) and every other in received { other.address != address }

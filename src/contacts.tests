@@ -28,14 +28,20 @@ test "free places are filled before a contact that was given away is replaced" {
   expect list.contacts == [contact(1, 1), contact(2, 2), contact(3, 3)]
 
   // Node 9 was given away too, but has left the list since.
-  list.merge([contact(4, 4), contact(5, 5)], [1, 9])
+  list.merge([contact(4, 4), contact(5, 5)], [9, 1])
   expect list.contacts == [contact(4, 4), contact(2, 2), contact(3, 3)]
 }
 
 test "an address that goes both ways stays, at the age that it had" {
   var list = list_of([contact(1, 9), contact(2, 2), contact(3, 3)])
-  list.merge([contact(4, 4), contact(1, 0)], [2, 1])
+  list.merge([contact(4, 4), contact(1, 0)], [1, 2])
   expect list.contacts == [contact(1, 9), contact(4, 4), contact(3, 3)]
+}
+
+test "what was given first is replaced first" {
+  var list = list_of([contact(1, 1), contact(2, 2), contact(3, 3)])
+  list.merge([contact(4, 4)], [2, 3])
+  expect list.contacts == [contact(1, 1), contact(4, 4), contact(3, 3)]
 }
 
 test "a contact is retired once it passes the age limit" {
@@ -49,9 +55,9 @@ test "the first of equally old contacts is the oldest" {
   expect list_of([contact(1, 2), contact(2, 7), contact(3, 7)]).oldest() == 2
 }
 
-test "a pick has as many different contacts as it can, but not the recipient" (seed: u32) {
+test "a pick has as many different contacts as it can, but none that's excluded" (seed: u32) {
   var rng = random.new(seed)
   list = list_of([contact(1, 1), contact(2, 2), contact(3, 3)])
-  expect list.pick(5, 2, edit rng).map(picked => picked.address).sorted() == [1, 3]
-  expect list.pick(2, 9, edit rng).size == 2
+  expect list.pick(5, [2], edit rng).map(picked => picked.address).sorted() == [1, 3]
+  expect list.pick(2, [9], edit rng).size == 2
 }

@@ -27,7 +27,7 @@ pub type Kind = request | reply
 pub data Message { kind: Kind, from: Address, to: Address, round: Int, contacts: List<Contact> }
 
 // A swap that's waiting for its reply.
-data Swap { partner: Address, round: Int, given: List<Address> }
+data Swap { partner: Address, round: Int, given: List<Address>, is_partner_silent: Bool = true }
 
 pub type Node {
   pub readonly settings: Settings,
@@ -103,39 +103,41 @@ pub fn Node.tick(edit self, edit rng: random.Rng) -> Message? {
       and every contact in request.contacts { is_aged_copy(contact, old @list.contacts, 1) }
   }
 
-  // A node that knows anyone starts a swap in each round. Unless it's checking in, no contact that
-  // it keeps is older than its partner.
+  // A node that knows anyone starts a swap in each round. Unless it's checking in, no contact is
+  // older than its partner.
   claim if @ticks % ticks_per_round == 0 and not @list.contacts.is_empty() { result is not none }
   claim if result is some(request) and not @is_check_in_due() {
-    every kept in @list.contacts {
-      any partner in old @list.contacts {
-        partner.address == request.to and partner.age + 1 >= kept.age
-      }
+    every contact in @list.contacts {
+      any partner in @list.contacts { partner.address == request.to and partner.age >= contact.age }
     }
   }
 
-  // However long a reply stays away, only the partner and stale contacts leave the list.
+  // When a reply stays away, only the partner and stale contacts leave the list.
   claim every before in old @list.contacts {
-    @list.has(before.address) or before.age == @list.max_age or result?.to == before.address
+    @list.has(before.address)
+      or before.age == @list.max_age
+      or (old @pending)?.partner == before.address
   }
+
+  claim if result is some(request) { @pending?.partner == request.to }
 
   @list.grow_older()
   @ticks += 1
   if @ticks % ticks_per_round != 0 { return none }
 
   @sightings.forget_before(@round() - @settings.memory_rounds)
+  if @pending.take() is some(swap) and swap.is_partner_silent { @list.remove(swap.partner) }
+
   @start_swap(edit rng)
 }
 
-// The partner leaves the list at once, so one that's dead is retired without a timeout. What's
-// offered stays until the reply replaces it, so a swap that's lost costs nothing more.
+// Nothing leaves the list until the reply replaces it, so a swap that's lost costs only the
+// partner, who is retired when the next round begins unless it has been heard from.
 fn Node.start_swap(edit self, edit rng: random.Rng) -> Message? {
-  @pending = none
   partner = try @choose_partner(edit rng)
-  @list.remove(partner)
 
   // The node's own address takes the last place in the swap.
-  offered = @list.pick(@settings.swap_size - 1, partner, edit rng)
+  offered = @list.pick(@settings.swap_size - 1, [partner], edit rng)
   @pending = Swap { partner, round: @round(), given: addresses_of(offered) }
   Message { kind: :request, from: @list.owner, to: partner, round: @round(), contacts: offered }
 }
@@ -169,12 +171,14 @@ pub fn Node.receive(edit self, message: Message, edit rng: random.Rng) -> Messag
     if contact.address != @list.owner { @sightings.record(contact.address, @round()) }
   }
 
+  if edit @pending is some(swap) and swap.partner == message.from { swap.is_partner_silent = false }
+
   // Hearing from a node directly is the only thing that renews its address.
   sender = Contact { address: message.from, age: @settings.max_delay_ticks }
   @list.remove(sender.address)
   match message.kind {
     :request => {
-      offered = @list.pick(@settings.swap_size, message.from, edit rng)
+      offered = @list.pick(@settings.swap_size, @promised(), edit rng)
       @list.merge([sender] + passed, addresses_of(offered))
       Message {
         kind: :reply,
@@ -191,6 +195,12 @@ pub fn Node.receive(edit self, message: Message, edit rng: random.Rng) -> Messag
       none
     }
   }
+}
+
+// Returns the addresses that are part of this node's own swap. Giving one to a second node
+// meanwhile would copy it and crowd out another, and so nodes would be known less evenly.
+fn Node.promised(self) -> List<Address> {
+  if @pending is some(swap) { swap.given + [swap.partner] } else { [] }
 }
 
 // Returns the addresses that a reply may replace. A late or repeated one may only fill free places.

@@ -56,12 +56,21 @@ test "a request is answered from the list as it was, and replaces what's given" 
 test "a lost swap costs only the partner, and its late reply replaces nothing" (seed: u32) {
   var rng = random.new(seed), node = full_node(edit rng)
   lost = node.next_request(edit rng) else panic("no request")
-  expect node.known() == [1, 3]
   expect node.next_request(edit rng)?.to == 3
+  expect node.known() == [1, 3]
 
   passed: List<Contact> = [contact(7, 0), contact(8, 0), contact(9, 0)]
   _ = node.receive(message(:reply, 2, passed, lost.round), edit rng)
-  expect node.known() == [1, 7, 8]
+  expect node.known() == [1, 3, 7]
+}
+
+test "swaps that overlap neither copy an address nor lose one" (seed: u32) {
+  var rng = random.new(seed), node = full_node(edit rng)
+  request = node.next_request(edit rng) else panic("no request")
+  reply = node.receive(message(:request, 7, []), edit rng) else panic("no reply")
+  _ = node.receive(message(:reply, 2, [contact(8, 0), contact(9, 0)], request.round), edit rng)
+  expect addresses_of(request.contacts + reply.contacts).sorted() == [1, 3]
+  expect node.known() == [7, 8, 9]
 }
 
 test "a partner that answers is kept if there's room" {

@@ -17,7 +17,7 @@ settled='islands == 1 && least > 0 && dead == "0%" && cut_off == "0%" && have ==
 
 # With no steps, it runs the tour.
 "$PROGRAM" > out
-expect_row 50 all "live == 1000 && $settled"
+expect_row 50 all "live == 1000 && sd < 3.5 && $settled"
 expect_row 60 all 'live == 500 && dead + 0 > 20 && miss > 50'
 expect_row 100 all "live == 500 && $settled"
 expect_row 140 all "live == 1000 && $settled"
