@@ -11,6 +11,10 @@ pub const ticks_per_round = 10
 // else would bring two sides together once they had retired each other's addresses.
 pub const check_in_rounds = 20
 
+// While lists fill up they hold copies of their neighbors', and those would pass for the repeats of
+// a tiny cluster. So a new node waits this long before it counts sightings.
+pub const warm_up_rounds = 10
+
 pub data Settings {
   list_limit: Positive,
   swap_size: Positive,
@@ -166,11 +170,7 @@ pub fn Node.receive(edit self, message: Message, edit rng: random.Rng) -> Messag
 
   passed = after_transit(message.contacts, @settings.max_delay_ticks, @list.max_age)
 
-  // The sender is no sighting. It chose this node, so it isn't a random draw.
-  for contact in passed {
-    if contact.address != @list.owner { @sightings.record(contact.address, @round()) }
-  }
-
+  @record_sightings(passed)
   if edit @pending is some(swap) and swap.partner == message.from { swap.is_partner_silent = false }
 
   // Hearing from a node directly is the only thing that renews its address.
@@ -194,6 +194,14 @@ pub fn Node.receive(edit self, message: Message, edit rng: random.Rng) -> Messag
       @list.merge([sender], [])
       none
     }
+  }
+}
+
+// A message's sender is no sighting. It chose this node, so it isn't a random draw.
+fn Node.record_sightings(edit self, passed: [Contact]) {
+  if @round() < warm_up_rounds { return }
+  for contact in passed {
+    if contact.address != @list.owner { @sightings.record(contact.address, @round()) }
   }
 }
 

@@ -107,9 +107,14 @@ test "a node asks its introducer at first, at each check-in, and when it knows n
   expect asked_in == [1, 20, 30, 40]
 }
 
-test "a node has an estimate only while it remembers enough repeats" {
+test "a node has an estimate only once it has warmed up, and while it remembers enough repeats" {
   var rng = random.new(0), node = Node(0, small, [], 0)
-  expect node.estimate() == :not_yet(0)
+  for _ in 0..warm_up_rounds {
+    _ = node.receive(message(:reply, 1, [contact(2, 0)]), edit rng)
+    _ = node.receive(message(:reply, 1, [contact(2, 0)]), edit rng)
+    expect node.estimate() == :not_yet(0)
+    _ = node.next_request(edit rng)
+  }
 
   // Neither the sender nor the node itself is a sighting.
   for _ in 0..2 {

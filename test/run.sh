@@ -26,8 +26,9 @@ expect_row 190 B "live == 300 && $settled"
 expect_row 250 all "live == 1000 && $settled"
 grep -q '^Addresses of 500 nodes that failed at round 50: .* all gone after' out
 
-# In a large cluster, repeats are too rare for an estimate.
-"$PROGRAM" --every 50 join:30000 run:50 > out
+# In a large cluster, repeats are too rare for an estimate, even while lists fill up.
+"$PROGRAM" join:30000 run:50 > out
+expect_row 20 all 'have + 0 < 1'
 expect_row 50 all 'live == 30000 && islands == 1 && least > 0 && have + 0 < 1'
 
 # Each setting at its largest.
