@@ -37,6 +37,7 @@ pub type Node {
   pub readonly settings: Settings,
   pub readonly list: ContactList,
   introducers: List<Address>,
+  is_introduced: Bool,  // whether any of them has been heard from
   sightings: Sightings,
   ticks: Size,
   pending: Swap?,
@@ -70,6 +71,7 @@ pub fn Node.new(address: Address, settings: Settings, introducers: [Address], ph
     settings,
     list: ContactList(address, settings.list_limit, settings.max_age_rounds * ticks_per_round),
     introducers: introducers.filter(introducer => introducer != address),
+    is_introduced: false,
     sightings: Sightings(),
     ticks: phase,
     pending: none,
@@ -88,9 +90,13 @@ pub fn Node.estimate(self) -> Estimate {
 
 fn Node.round(self) -> Int { @ticks / ticks_per_round }
 
-// Adding the address keeps nodes that joined together from checking in together.
 fn Node.is_check_in_due(self) -> Bool {
-  @round() == 1 or (@round() + @list.owner) % check_in_rounds == 0
+  // A new node that settled for whoever called it first might be on an island of newcomers. But it
+  // can't insist for ever, since its introducers may have failed.
+  if not @is_introduced and @round() < warm_up_rounds { return true }
+
+  // Adding the address keeps nodes that joined together from checking in together.
+  (@round() + @list.owner) % check_in_rounds == 0
 }
 
 fn Node.choose_partner(self, edit rng: random.Rng) -> Address? {
@@ -171,6 +177,7 @@ pub fn Node.receive(edit self, message: Message, edit rng: random.Rng) -> Messag
   passed = after_transit(message.contacts, @settings.max_delay_ticks, @list.max_age)
 
   @record_sightings(passed)
+  if @introducers.has(message.from) { @is_introduced = true }
   if edit @pending is some(swap) and swap.partner == message.from { swap.is_partner_silent = false }
 
   // Hearing from a node directly is the only thing that renews its address.

@@ -97,14 +97,24 @@ test "an address that passes the age limit on its way is dropped" {
   expect node.known() == [1, 3]
 }
 
-test "a node asks its introducer at first, at each check-in, and when it knows nobody" {
+test "a node asks its introducer until it answers, at each check-in, and when it knows nobody" {
   var rng = random.new(0), node = Node(0, small, [0, 9], 0), asked_in = List<Int>()
   for round in 1..=42 {
+    if round == 4 { _ = node.receive(message(:reply, 9, [], 3), edit rng) }
     if round != 30 { _ = node.receive(message(:reply, 1, []), edit rng) }
     if node.next_request(edit rng)?.to == 9 { asked_in.push(round) }
   }
 
-  expect asked_in == [1, 20, 30, 40]
+  // In round 4 the introducer has just answered, and is asked as the oldest contact.
+  expect asked_in == [1, 2, 3, 4, 20, 30, 40]
+}
+
+test "a new node gives up on an introducer that never answers" {
+  var rng = random.new(0), node = Node(0, small, [9], 0)
+  for round in 1..=12 {
+    _ = node.receive(message(:reply, 1, []), edit rng)
+    expect node.next_request(edit rng)?.to == if round < 10 { 9 } else { 1 }
+  }
 }
 
 test "a node has an estimate only once it has warmed up, and while it remembers enough repeats" {

@@ -31,6 +31,10 @@ grep -q '^Addresses of 500 nodes that failed at round 50: .* all gone after' out
 expect_row 20 all 'have + 0 < 1'
 expect_row 50 all 'live == 30000 && islands == 1 && least > 0 && have + 0 < 1'
 
+# Newcomers don't form islands just because their first requests are lost.
+"$PROGRAM" loss:20% join:2000 run:10 > out
+expect_row 10 all 'islands == 1'
+
 # Each setting at its largest.
 most=1000000000
 "$PROGRAM" --contacts $most --swap $most --max-age $most --memory $most --min-repeats $most \
