@@ -1,5 +1,7 @@
 // These tests run the real main on a simulated machine.
+import cli
 import server/scenarios { CommandResult, run_command }
+import ./node { Settings }
 
 fn with_tool(scene: fn()) { scenarios.run(main, autostart: false, scene) }
 
@@ -57,6 +59,31 @@ test "a seed repeats its report, however often rows are printed" with scenarios 
     expect report_of("--seed 8 {steps}") != first
     detailed = report_of("--seed 7 --every 1 {steps}")
     expect first.all(line => detailed.has(line))
+  })
+}
+
+fn settings_for(arguments: Str) -> Settings {
+  cli.parse<Options>("shuffle", arguments.words().list()).settings()
+}
+
+test "each option reaches its setting, and two defaults follow --contacts" {
+  expect settings_for("--contacts 9 --swap 2 --max-age 7 --memory 5 --min-repeats 4 --delay 6")
+    == Settings {
+      list_limit: 9,
+      swap_size: 2,
+      max_age_rounds: 7,
+      memory_rounds: 5,
+      min_repeats: 4,
+      max_delay_ticks: 6,
+    }
+
+  expect settings_for("--contacts 10") is Settings { swap_size: 4, max_age_rounds: 20, .. }
+}
+
+test "a failure that rounds down to nobody has no addresses to follow" with scenarios {
+  with_tool(() => {
+    expect report_of("join:9 fail:10%")[1..3] == ["-- 0 nodes failed", ""]
+    expect not run_command("join:9 fail:10%").stdout.contains("Addresses")
   })
 }
 

@@ -28,6 +28,7 @@ test refusal {
   "split:50% split:50%"            => (2, :already_split)
   "split:50% heal split:50%"       => none
   "split:50% heal heal"            => (3, :not_split)
+  "join:2 show:x"                  => (2, :no_such_node)
   "join:2 join:3 show:4"           => none
   "join:2 show:2 join:3"           => (2, :no_such_node)
 }
