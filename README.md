@@ -60,7 +60,7 @@ Swaps: 129999 started, 113952 answered, 15691 lost outbound, 172 lost halfway, 1
 - A swap is **lost halfway** when the partner acted on it and the reply never arrived.
 
 An estimate rests on the last `--memory` rounds, so it trails a change by that long. The default of
-30 suits up to about 5,000 nodes. Above that, most nodes have no estimate, and those that do were
+30 suits up to about 5,000 nodes. At 10,000, most nodes have no estimate, and those that do were
 lucky in their repeats and guess low, so raise it. A run of 100,000 nodes for 100 rounds takes about
 50 seconds and 1.1 GB.
 
