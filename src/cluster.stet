@@ -56,9 +56,20 @@ pub fn Cluster.live_addresses(self) -> List<Address> {
   live
 }
 
+// Says that a node is live, and on its first introducer's side, or the main side if it has none.
+spec fn is_with_introducer(members: [Member], address: Int) -> Bool {
+  member = members.get(address) else return false
+  running = member.node else return false
+  first = running.introducers.first() else return member.side == :main
+  first < address and members[first].side == member.side
+}
+
 // Each new node is introduced to live nodes that came before it, and starts on the first one's
 // side.
 pub fn Cluster.join(edit self, count: Positive) {
+  claim @members.size == old @members.size + count
+  claim every address in old @members.size..@members.size { is_with_introducer(@members, address) }
+
   var live = @live_addresses()
   for _ in 0..count {
     introducers = @rng.sample(live, introducer_count)
@@ -121,6 +132,12 @@ fn Cluster.send(edit self, take message: Message) {
 }
 
 fn Cluster.deliver(edit self, message: Message) {
+  // A message of either kind that meets a split or a dead node changes no node, and isn't answered.
+  claim if not (old self).is_same_side(message.from, message.to)
+      or not (old self).is_live(message.to) {
+    identical(@members, old @members) and identical(@network, old @network)
+  }
+
   if @is_same_side(message.from, message.to) and edit @members[message.to].node is some(recipient) {
     if message.kind == :reply { @swaps.answered += 1 }
     if recipient.receive(message, edit @rng) is some(reply) { @send(reply) }

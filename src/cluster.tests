@@ -1,6 +1,6 @@
 import ./contacts { Address, Contact }
 import ./network { Percent }
-import ./node { Settings, ticks_per_round }
+import ./node { Kind, Message, Settings, ticks_per_round }
 
 type Small = Int where 1 <= it <= 6
 type Delay = Int where 1 <= it <= 25
@@ -110,4 +110,70 @@ test "the sides of a split forget each other, and mix again once it heals" {
   cluster.heal()
   cluster.run(40)
   expect cluster.count_links((holder, address) => sides[holder] != sides[address]) > 70 * 3
+}
+
+test "a message arrives only if its recipient is live, and by then on its sender's side" {
+  kind = each(Kind.all)
+  sides = [each(Side.all), each(Side.all)]
+  is_sender_live = each(true, false)
+  is_recipient_live = each(true, false)
+
+  // The two start out together or apart, and only move to their sides once the message is sent.
+  var cluster = Cluster(Settings { ..modest, max_delay_ticks: 1 }, 1)
+  cluster.join(3)
+  cluster.members[1].side = each(Side.all)
+  cluster.send(Message {
+    kind,
+    from: 0,
+    to: 1,
+    round: 0,
+    contacts: [Contact { address: 2, age: 5 }],
+  })
+
+  for address, side in sides { cluster.members[address].side = side }
+  if not is_sender_live { cluster.members[0].node = none }
+  if not is_recipient_live { cluster.members[1].node = none }
+  cluster.tick()
+
+  arrives = sides[0] == sides[1] and is_recipient_live
+  learned = cluster.contacts_of(1).map(contact => contact.address).sorted()
+  expect if arrives { learned == [0, 2] } else { learned.is_empty() }
+  expect (cluster.swaps.answered, cluster.swaps.lost_outbound, cluster.swaps.lost_halfway)
+    == match (kind, arrives) {
+      (:request, true) => (0, 0, 0)
+      (:reply, true) => (1, 0, 0)
+      (:request, false) => (0, 1, 0)
+      (:reply, false) => (0, 0, 1)
+    }
+}
+
+test "a new node gets three live introducers if there are that many, and the first one's side" (
+  seed: u32,
+  founders: Small,
+  cut_off: Percent,
+  failing: Percent,
+) {
+  var cluster = Cluster(modest, seed)
+  cluster.join(founders)
+  _ = cluster.split(cut_off)
+  _ = cluster.fail_nodes(failing)
+  cluster.join(8)
+  expect cluster.members.size == founders + 8
+  for address in founders..founders + 8 {
+    joined = cluster.members[address].node else panic("a new node is dead")
+    earlier = cluster.live_addresses().filter(other => other < address)
+    expect joined.introducers.size == min(3, earlier.size)
+    expect Set.of(joined.introducers).size == joined.introducers.size
+    expect joined.introducers.all(introducer => earlier.has(introducer))
+    expect cluster.members[address].side
+      == (joined.introducers.first().map(first => cluster.members[first].side) else Side.main)
+  }
+}
+
+test "nodes that join during a split land on both sides" {
+  var cluster = Cluster(modest, 4)
+  cluster.join(200)
+  _ = cluster.split(30)
+  cluster.join(100)
+  expect 15 < cluster.members[200..].count(member => member.side == :cut_off) < 45
 }

@@ -36,7 +36,7 @@ data Swap { partner: Address, round: Int, given: List<Address>, is_partner_silen
 pub type Node {
   pub readonly settings: Settings,
   pub readonly list: ContactList,
-  introducers: List<Address>,
+  pub readonly introducers: List<Address>,
   is_introduced: Bool,  // whether any of them has been heard from
   sightings: Sightings,
   ticks: Size,
