@@ -28,7 +28,7 @@
 - A node that joins during a split is on its first introducer's side.
 - A message is dropped if its two nodes are on different sides when it would arrive.
 - A swap is given up when the next round begins. A reply that comes later only fills free places, so
-  a `--delay` above 5 makes nodes less evenly known. The report still counts it as answered.
+  a `--delay` of 5 or more makes nodes less evenly known. The report still counts it as answered.
 - A sighting is an address that's passed to a node, other than its own. The sender isn't one, so the
   nodes of a cluster of two never have an estimate.
 - A node counts no sightings before its tenth round. It remembers those of the current round and of

@@ -61,6 +61,7 @@ pub fn ContactList.pick(
 
 pub fn ContactList.remove(edit self, address: Address) {
   claim @contacts == (old @contacts).filter(contact => contact.address != address)
+  claim if (old self).has(address) { @contacts.size < old @contacts.size }
 
   @contacts.retain(contact => contact.address != address)
 }
@@ -98,12 +99,22 @@ pub fn ContactList.merge(edit self, received: [Contact], given: [Address]) {
     contact.address == @owner or contact.age > @max_age or @has(contact.address)
   }
 
+  // The first one gets a place if any is free.
+  claim if old @contacts.size < @limit and received.first() is some(first) {
+    first.address == @owner or first.age > @max_age or @has(first.address)
+  }
+
   // An address that went both ways stays, or both nodes might drop it.
   var spare = given.filter(address => not received.any(contact => contact.address == address))
 
   // The other node takes them in from the first, so those are the ones to give up first.
   spare.reverse()
-  for contact in received {
+  for at, contact in received {
+    invariant if at == 0 { @contacts == old @contacts }
+    invariant if at > 0 and old @contacts.size < @limit {
+      received[0].address == @owner or received[0].age > @max_age or @has(received[0].address)
+    }
+
     invariant every address in spare {
       given.has(address) and every other in received { other.address != address }
     }

@@ -61,6 +61,13 @@ spec fn is_at_least(listed: [Contact], address: Address, age: Int) -> Bool {
   }
 }
 
+spec fn answers(message: Message, pending: Swap?) -> Bool {
+  message.kind == :reply
+    and pending is some(swap)
+    and swap.partner == message.from
+    and swap.round == message.round
+}
+
 // `phase` is how far the node's clock is into its first round.
 pub fn Node.new(address: Address, settings: Settings, introducers: [Address], phase: Size) -> Node {
   require phase < ticks_per_round
@@ -166,6 +173,15 @@ pub fn Node.receive(edit self, message: Message, edit rng: random.Rng) -> Messag
     before.address == message.from or is_at_least(@list.contacts, before.address, before.age)
   }
 
+  // A reply that's late or repeated costs the node no contact, and ends no swap. (If the longest
+  // delay were past the age limit, which the command refuses, any message would retire its sender.)
+  spec is_late = message.kind == :reply and not answers(message, old @pending)
+  claim if is_late and @settings.max_delay_ticks <= @list.max_age {
+    every before in old @list.contacts { @list.has(before.address) }
+  }
+
+  claim (@pending is none) == (old @pending is none or answers(message, old @pending))
+
   // Each request is answered, with contacts at the age that they had here.
   claim (result is not none) == (message.kind == :request)
   claim if result is some(reply) {
@@ -182,6 +198,7 @@ pub fn Node.receive(edit self, message: Message, edit rng: random.Rng) -> Messag
 
   // Hearing from a node directly is the only thing that renews its address.
   sender = Contact { address: message.from, age: @settings.max_delay_ticks }
+  was_listed = @list.has(sender.address)
   @list.remove(sender.address)
   match message.kind {
     :request => {
@@ -197,7 +214,14 @@ pub fn Node.receive(edit self, message: Message, edit rng: random.Rng) -> Messag
     }
     :reply => {
       given = @finish_swap(message)
-      @list.merge(passed, given)
+
+      // A partner gives up its place in a swap, but not to a reply that answers none.
+      if given is none and was_listed { @list.merge([sender], []) }
+      prove if is_late and @settings.max_delay_ticks <= @list.max_age {
+        every before in old @list.contacts { @list.has(before.address) }
+      }
+
+      @list.merge(passed, given else [])
       @list.merge([sender], [])
       none
     }
@@ -218,10 +242,11 @@ fn Node.promised(self) -> List<Address> {
   if @pending is some(swap) { swap.given + [swap.partner] } else { [] }
 }
 
-// Returns the addresses that a reply may replace. A late or repeated one may only fill free places.
-fn Node.finish_swap(edit self, reply: Message) -> List<Address> {
-  swap = @pending else return []
-  if swap.partner != reply.from or swap.round != reply.round { return [] }
+// Returns the addresses that a reply may replace, or none if it's late or repeated, and so may only
+// fill free places.
+fn Node.finish_swap(edit self, reply: Message) -> List<Address>? {
+  swap = try @pending
+  if swap.partner != reply.from or swap.round != reply.round { return none }
   @pending = none
   swap.given
 }

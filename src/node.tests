@@ -147,3 +147,35 @@ test "samples are drawn evenly from the list" {
     expect 900 < samples.count(sample => sample == address) < 1100
   }
 }
+
+test "a late reply doesn't cost its sender the place that it has" (seed: u32) {
+  var rng = random.new(seed), node = full_node(edit rng)
+  late = node.next_request(edit rng) else panic("no request")
+
+  // The partner calls, which keeps it in the list when its swap is given up.
+  _ = node.receive(message(:request, 2, []), edit rng)
+  _ = node.next_request(edit rng)
+  _ = node.receive(message(:reply, 2, [contact(7, 0)], late.round), edit rng)
+  expect node.known() == [1, 2, 3]
+  expect node.list.contacts.has(contact(2, 3))
+}
+
+test "a late reply isn't taken for the answer to a newer swap with the same partner" (seed: u32) {
+  // A new node asks its introducer in each round, until it answers.
+  var rng = random.new(seed), node = Node(0, small, [9], 0)
+  _ = node.receive(message(:request, 1, [contact(2, 20), contact(3, 5)]), edit rng)
+  first = node.next_request(edit rng) else panic("no request")
+  second = node.next_request(edit rng) else panic("no request")
+  expect first.to == 9 and second.to == 9
+
+  _ = node.receive(message(:reply, 9, [contact(7, 0)], first.round), edit rng)
+  expect node.known() == [1, 2, 3]
+
+  // The newer swap still stands, but only for its partner, and only once.
+  _ = node.receive(message(:reply, 5, [contact(7, 0)], second.round), edit rng)
+  expect node.known() == [1, 2, 3]
+  _ = node.receive(message(:reply, 9, [contact(8, 0)], second.round), edit rng)
+  traded = [1, 2, 3, 8].filter(address => address != second.contacts[0].address)
+  expect node.known() == traded
+  expect node.pending is none
+}
