@@ -68,6 +68,10 @@ spec fn answers(message: Message, pending: Swap?) -> Bool {
     and swap.round == message.round
 }
 
+spec fn silent_partner(pending: Swap?) -> Address? {
+  if pending is some(swap) and swap.is_partner_silent { swap.partner } else { none }
+}
+
 // `phase` is how far the node's clock is into its first round.
 pub fn Node.new(address: Address, settings: Settings, introducers: [Address], phase: Size) -> Node {
   require phase < ticks_per_round
@@ -129,14 +133,36 @@ pub fn Node.tick(edit self, edit rng: random.Rng) -> Message? {
     }
   }
 
-  // When a reply stays away, only the partner and stale contacts leave the list.
-  claim every before in old @list.contacts {
-    @list.has(before.address)
-      or before.age == @list.max_age
-      or (old @pending)?.partner == before.address
+  // It asks an introducer, if it has one, exactly when it's checking in or knows nobody.
+  claim if @ticks % ticks_per_round == 0 and not @introducers.is_empty() {
+    result is some(request)
+      and if @is_check_in_due() or @list.contacts.is_empty() {
+        @introducers.has(request.to)
+      } else {
+        @list.has(request.to)
+      }
   }
 
-  claim if result is some(request) { @pending?.partner == request.to }
+  // Only stale contacts leave the list, and a partner that's still silent when the round ends.
+  spec retired = if (old @ticks + 1) % ticks_per_round == 0 {
+    silent_partner(old @pending)
+  } else {
+    none
+  }
+
+  claim every before in old @list.contacts {
+    @list.has(before.address) == (before.age < @list.max_age and retired != before.address)
+  }
+
+  // A swap lasts for one round.
+  claim @ticks == old @ticks + 1
+  claim if @ticks % ticks_per_round != 0 { result is none and @pending == old @pending }
+  claim if result is some(request) {
+    request.kind == :request
+      and request.round == @ticks / ticks_per_round
+      and @pending?.round == request.round
+      and silent_partner(@pending) == request.to
+  }
 
   @list.grow_older()
   @ticks += 1
@@ -182,10 +208,16 @@ pub fn Node.receive(edit self, message: Message, edit rng: random.Rng) -> Messag
 
   claim (@pending is none) == (old @pending is none or answers(message, old @pending))
 
+  // Any message from the partner, and none from another node, saves it from being retired.
+  spec silent = silent_partner(old @pending)
+  claim silent_partner(@pending) == if silent == message.from { none } else { silent }
+
   // Each request is answered, with contacts at the age that they had here.
   claim (result is not none) == (message.kind == :request)
   claim if result is some(reply) {
-    reply.from == @list.owner
+    reply.kind == :reply
+      and reply.round == message.round
+      and reply.from == @list.owner
       and reply.to == message.from
       and every contact in reply.contacts { (old @list.contacts).has(contact) }
   }

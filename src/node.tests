@@ -179,3 +179,31 @@ test "a late reply isn't taken for the answer to a newer swap with the same part
   expect node.known() == traded
   expect node.pending is none
 }
+
+test "a partner that has been heard from isn't retired, though its reply is lost" {
+  var rng = random.new(0), node = full_node(edit rng)
+  request = node.next_request(edit rng) else panic("no request")
+  expect request.to == 2
+
+  // The message is for round 0, so as a reply it doesn't answer this swap.
+  caller = each(1, 2)
+  _ = node.receive(message(each(Kind.all), caller, []), edit rng)
+  _ = node.next_request(edit rng)
+  expect node.known() == if caller == 2 { [1, 2, 3] } else { [1, 3] }
+}
+
+test "nodes that joined together each check in once in 20 rounds, and at different times" {
+  var rng = random.new(0), checked_in = List<Int>()
+  for address in 100..120 {
+    var node = Node(address, small, [9], 0), asked_in = List<Int>()
+    for round in 1..50 {
+      _ = node.receive(message(:reply, 1, []), edit rng)
+      if node.next_request(edit rng)?.to == 9 and round >= 10 { asked_in.push(round) }
+    }
+
+    expect asked_in is [first, second] and second == first + 20
+    checked_in.push(asked_in[0])
+  }
+
+  expect Set.of(checked_in).size == 20
+}
