@@ -95,6 +95,10 @@ pub fn Node.sample(self, edit rng: random.Rng) -> Address? { rng.choice(@list.co
 pub fn Node.estimate(self) -> Estimate {
   claim (result is :not_yet(_))
     == (sightings.repeats_in(@sightings.addresses()) < @settings.min_repeats)
+  claim if result is :about(nodes) {
+    sightings.is_best_guess(nodes - 1, @sightings.addresses())
+      and sightings.is_above_sighted(nodes, @sightings.addresses())
+  }
 
   sightings.estimate(@sightings.addresses(), @settings.min_repeats)
 }

@@ -27,3 +27,25 @@ test "even draws from 1,000 others give an estimate within a tenth" {
     expect estimate(addresses, 10) is :about(nodes) and 900 <= nodes <= 1100
   }
 }
+
+type Few = Int where 0 <= it <= 7
+
+test "an estimate matches a count of every pair" (sighted: List<Few>, extra_repeats: Few) {
+  var pairs = 0, matches = 0
+  for later, address in sighted {
+    for earlier in sighted[..later] {
+      pairs += 1
+      if earlier == address { matches += 1 }
+    }
+  }
+
+  different = Set.of(sighted).size
+  repeats = sighted.size - different
+  found = estimate(sighted.map(address => Address(address)), 1 + extra_repeats)
+  if repeats <= extra_repeats {
+    expect found == :not_yet(repeats)
+  } else {
+    ratio = (F64(pairs) / F64(matches)).round().to_int() else panic("no ratio")
+    expect found == :about(max(ratio, different) + 1)
+  }
+}
