@@ -29,8 +29,8 @@
 - A message is dropped if its two nodes are on different sides when it would arrive.
 - A swap is given up when the next round begins. A reply that comes later only fills free places, so
   a `--delay` of 5 or more makes nodes less evenly known. The report still counts it as answered.
-- A sighting is an address that's passed to a node, other than its own. The sender isn't one, so the
-  nodes of a cluster of two never have an estimate.
+- A sighting is an address that's passed to a node, other than its own or one that arrives past the
+  age limit. The sender isn't one, so the nodes of a cluster of two never have an estimate.
 - A node counts no sightings before its tenth round. It remembers those of the current round and of
   the `--memory` rounds before it, so it can lose its estimate again.
 - A repeat is any sighting of an address after the first that the node remembers.

@@ -2,7 +2,7 @@
 // message, and answers each with at most one message. It never needs to know another node's time.
 import random
 import ./contacts { Address, Contact, ContactList, Positive }
-import ./sightings { Estimate, Sightings }
+import ./sightings { Estimate, Sighting, Sightings }
 
 // A node starts one swap in each round.
 pub const ticks_per_round = 10
@@ -44,6 +44,7 @@ pub type Node {
 }
   claim @list.limit == @settings.list_limit
   claim @list.max_age == @settings.max_age_rounds * ticks_per_round
+  claim every sighting in @sightings.seen { sighting.address != @list.owner }
   claim every method {
     @list.owner == old @list.owner and @settings == old @settings
   }
@@ -72,11 +73,16 @@ spec fn silent_partner(pending: Swap?) -> Address? {
   if pending is some(swap) and swap.is_partner_silent { swap.partner } else { none }
 }
 
+spec fn sightings_in(passed: [Address], owner: Address, round: Int) -> [Sighting] {
+  if round < warm_up_rounds { return [] }
+  passed.filter(address => address != owner).map(address => Sighting { address, round })
+}
+
 // `phase` is how far the node's clock is into its first round.
 pub fn Node.new(address: Address, settings: Settings, introducers: [Address], phase: Size) -> Node {
   require phase < ticks_per_round
   claim result.list.owner == address and result.list.contacts.is_empty()
-  claim result.settings == settings
+  claim result.settings == settings and result.sightings.seen.is_empty()
 
   Node {
     settings,
@@ -168,6 +174,16 @@ pub fn Node.tick(edit self, edit rng: random.Rng) -> Message? {
       and silent_partner(@pending) == request.to
   }
 
+  // A round's sightings are forgotten once it's further back than the node's memory, and no sooner.
+  claim @sightings.seen
+    == if @ticks % ticks_per_round == 0 {
+      (old @sightings.seen).filter(
+        sighting => sighting.round >= @ticks / ticks_per_round - @settings.memory_rounds
+      )
+    } else {
+      old @sightings.seen
+    }
+
   @list.grow_older()
   @ticks += 1
   if @ticks % ticks_per_round != 0 { return none }
@@ -216,6 +232,17 @@ pub fn Node.receive(edit self, message: Message, edit rng: random.Rng) -> Messag
   spec silent = silent_partner(old @pending)
   claim silent_partner(@pending) == if silent == message.from { none } else { silent }
 
+  // Once it has warmed up, it sights each address that's passed to it, unless that's its own or
+  // arrives past the age limit.
+  claim @sightings.seen
+    == old @sightings.seen + sightings_in(
+      message.contacts
+        .filter(contact => contact.age <= @list.max_age - @settings.max_delay_ticks)
+        .map(contact => contact.address),
+      @list.owner,
+      @round(),
+    )
+
   // Each request is answered, with contacts at the age that they had here.
   claim (result is not none) == (message.kind == :request)
   claim if result is some(reply) {
@@ -257,8 +284,13 @@ pub fn Node.receive(edit self, message: Message, edit rng: random.Rng) -> Messag
         every before in old @list.contacts { @list.has(before.address) }
       }
 
+      spec kept = @list.contacts
       @list.merge(passed, given else [])
       @list.merge([sender], [])
+      prove if is_late {
+        every before in kept { @list.contacts.has(before) }
+      }
+
       none
     }
   }
@@ -266,8 +298,17 @@ pub fn Node.receive(edit self, message: Message, edit rng: random.Rng) -> Messag
 
 // A message's sender is no sighting. It chose this node, so it isn't a random draw.
 fn Node.record_sightings(edit self, passed: [Contact]) {
+  claim @sightings.seen
+    == old @sightings.seen
+      + sightings_in(passed.map(contact => contact.address), @list.owner, @round())
+  claim identical(self, Node { ..old self, sightings: @sightings })
+
   if @round() < warm_up_rounds { return }
-  for contact in passed {
+  for at, contact in passed {
+    invariant @sightings.seen
+      == old @sightings.seen
+        + sightings_in(passed[..at].map(contact => contact.address), @list.owner, @round())
+
     if contact.address != @list.owner { @sightings.record(contact.address, @round()) }
   }
 }
@@ -290,6 +331,9 @@ fn Node.finish_swap(edit self, reply: Message) -> List<Address>? {
 // A node can't tell how long a message took, so it assumes the longest. Otherwise an address that
 // kept moving would age more slowly than one that stayed put.
 fn after_transit(sent: [Contact], max_delay: Positive, max_age: Size) -> List<Contact> {
+  claim result.map(contact => contact.address)
+    == sent.filter(contact => contact.age <= max_age - max_delay).map(contact => contact.address)
+
   sent
     .filter(contact => contact.age <= max_age - max_delay)
     .map(contact => Contact { ..contact, age: contact.age + max_delay })

@@ -207,3 +207,17 @@ test "nodes that joined together each check in once in 20 rounds, and at differe
 
   expect Set.of(checked_in).size == 20
 }
+
+test "an address that passes the age limit on its way is no sighting, but one that doesn't fit is" {
+  var rng = random.new(0), node = Node(0, small, [], 0)
+  for _ in 0..warm_up_rounds { _ = node.next_request(edit rng) }
+  passed: List<Contact> = [
+    contact(2, 98),
+    contact(3, 97),
+    contact(4, 0),
+    contact(5, 0),
+    contact(6, 0),
+  ]
+  _ = node.receive(message(each(Kind.all), 1, passed), edit rng)
+  expect node.sightings.addresses() == [3, 4, 5, 6]
+}

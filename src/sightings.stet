@@ -7,9 +7,9 @@ import ./contacts { Address, Positive }
 // `repeats` counts the sightings of an address that had been sighted before.
 pub type Estimate = not_yet(repeats: Int) | about(nodes: Int)
 
-data Sighting { address: Address, round: Int }
+pub data Sighting { address: Address, round: Int }
 
-pub type Sightings { seen: List<Sighting> }
+pub type Sightings { pub readonly seen: List<Sighting> }
 
 pub fn Sightings.new() -> Sightings { Sightings { seen: [] } }
 
