@@ -6,18 +6,42 @@ import ./node { Message }
 pub type Percent = Int where 0 <= it <= 100
 
 pub type Network {
-  max_delay_ticks: Positive,
+  pub readonly max_delay_ticks: Positive,
   pub loss: Percent,
-  now: Size,
+  pub readonly now: Size,
   by_due_tick: Map<Int, List<Message>>,
+}
+  // No message is overdue, or is due later than the longest delay allows.
+  claim every due, messages in @by_due_tick {
+    every message in messages {
+      message.sent_at <= @now < due <= message.sent_at + @max_delay_ticks
+    }
+  }
+  claim every method { @max_delay_ticks == old @max_delay_ticks }
+
+pub spec fn Network.holds(self, message: Message) -> Bool {
+  any _, messages in @by_due_tick { messages.has(message) }
 }
 
 pub fn Network.new(max_delay_ticks: Positive) -> Network {
+  claim result.max_delay_ticks == max_delay_ticks and result.now == 0
+  claim every message: Message { not result.holds(message) }
+
   Network { max_delay_ticks, loss: 0, now: 0, by_due_tick: Map() }
 }
 
 // Returns false if the message is lost. That's for the report, and the sender isn't told.
 pub fn Network.send(edit self, take message: Message, edit rng: random.Rng) -> Bool {
+  claim @now == old @now
+  claim every held: Message {
+    @holds(held)
+      == ((old self).holds(held)
+        or result and held == Message { ..old message, sent_at: proof_only(@now) })
+  }
+
+  claim if @loss == 0 { result }
+
+  message.sent_at = proof_only(@now)
   if rng.below(100) < @loss { return false }
   due = @now + rng.between(1, @max_delay_ticks)
   @by_due_tick.get_or_insert(due, []).push(message)
@@ -26,6 +50,16 @@ pub fn Network.send(edit self, take message: Message, edit rng: random.Rng) -> B
 
 // Lets one tick pass, and returns the messages that arrive.
 pub fn Network.tick(edit self, edit rng: random.Rng) -> List<Message> {
+  claim @now == old @now + 1
+
+  // A message takes at least one tick, and at most the longest delay.
+  claim every message in result { 1 <= @now - message.sent_at <= @max_delay_ticks }
+
+  // None is made up, changed or dropped.
+  claim every message: Message {
+    (old self).holds(message) == (@holds(message) or result.has(message))
+  }
+
   @now += 1
   var arriving = @by_due_tick.swap_remove(@now) else return []
   rng.shuffle(edit arriving)

@@ -28,7 +28,14 @@ pub type Kind = request | reply
 
 // A message also stands for its sender's own address, at age 0. `round` is the round in which the
 // swap began, by the clock of the node that began it.
-pub data Message { kind: Kind, from: Address, to: Address, round: Int, contacts: List<Contact> }
+pub data Message {
+  kind: Kind,
+  from: Address,
+  to: Address,
+  round: Int,
+  contacts: List<Contact>,
+  sent_at: ProofOnly<Int> = proof_only(0),  // The network sets this to the true tick.
+}
 
 // A swap that's waiting for its reply.
 data Swap { partner: Address, round: Int, given: List<Address>, is_partner_silent: Bool = true }
