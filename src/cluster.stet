@@ -1,6 +1,6 @@
 // Runs many nodes on the simulated network. This module sees the truth, and the nodes never do.
 import random
-import ./contacts { Address, Positive }
+import ./contacts { Address, Contact, Positive }
 import ./network { Network, Percent }
 import ./node { Message, Node, Settings, ticks_per_round }
 
@@ -21,6 +21,8 @@ pub data SwapCounts {
   lost_halfway: Size = 0,
 }
 
+type FailureTicks = SpecMap<Address, Int>
+
 pub type Cluster {
   pub readonly settings: Settings,
   pub readonly members: List<Member>,  // An address is an index here, and is never used again.
@@ -28,6 +30,60 @@ pub type Cluster {
   pub readonly round: Size,
   pub readonly swaps: SwapCounts,
   rng: random.Rng,
+  failed_at: ProofOnly<FailureTicks>,
+}
+  // No address in any list or message looks younger than it truly is.
+  claim every member in @members {
+    if member.node is some(running) {
+      are_truthful(running.list.contacts, @network.now, @failed_at)
+    }
+  }
+  claim every message: Message {
+    if @network.holds(message) { is_truthful(message, message.sent_at, @failed_at) }
+  }
+  // A node that failed longer ago than the age limit is in no list.
+  claim every member in @members {
+    if member.node is some(running) {
+      every contact in running.list.contacts {
+        if @failed_at.get(contact.address) is some(tick) {
+          @network.now - tick <= @settings.max_age_rounds * ticks_per_round
+        }
+      }
+    }
+  }
+  // Exactly the dead have a tick of failure. It's in the past, and never changes.
+  claim every address: Address {
+    @failed_at.has(address) == (address < @members.size and @members[address].node is none)
+  }
+  claim every _, tick in @failed_at { tick <= @network.now }
+  claim every method {
+    @settings == old @settings
+      and every address, tick in old @failed_at { @failed_at.get(address) == tick }
+  }
+  // The nodes know their own addresses, and the network's real longest delay.
+  claim every address, member in @members {
+    if member.node is some(running) {
+      running.list.owner == address and running.settings == @settings
+    }
+  }
+  claim @network.max_delay_ticks == @settings.max_delay_ticks
+
+// Says that a node hadn't failed before this tick.
+spec fn was_live(address: Address, tick: Int, failed_at: FailureTicks) -> Bool {
+  if failed_at.get(address) is some(failed) { tick <= failed } else { true }
+}
+
+// Says that each address was given out while its owner was live, and that at tick `now` its age
+// covers all the time since.
+spec fn are_truthful(listed: [Contact], now: Int, failed_at: FailureTicks) -> Bool {
+  every contact in listed {
+    0 <= now - contact.given_at <= contact.age
+      and was_live(contact.address, contact.given_at, failed_at)
+  }
+}
+
+spec fn is_truthful(message: Message, sent_at: Int, failed_at: FailureTicks) -> Bool {
+  was_live(message.from, sent_at, failed_at) and are_truthful(message.contacts, sent_at, failed_at)
 }
 
 pub fn Cluster.new(settings: Settings, seed: Int) -> Cluster {
@@ -38,6 +94,7 @@ pub fn Cluster.new(settings: Settings, seed: Int) -> Cluster {
     round: 0,
     swaps: SwapCounts {},
     rng: random.new(seed),
+    failed_at: proof_only(SpecMap()),
   }
 }
 
@@ -48,6 +105,8 @@ pub fn Cluster.is_same_side(self, a: Address, b: Address) -> Bool {
 }
 
 pub fn Cluster.live_addresses(self) -> List<Address> {
+  claim every address in result { address < @members.size and @is_live(address) }
+
   var live = List<Address>()
   for address in 0..@members.size {
     if @is_live(address) { live.push(address) }
@@ -83,14 +142,26 @@ pub fn Cluster.join(edit self, count: Positive) {
 
 // Chooses a share of the live nodes at random, rounded down.
 fn Cluster.choose(edit self, share: Percent) -> List<Address> {
+  claim every address in result { address < @members.size and @is_live(address) }
+  claim identical(self, Cluster { ..old self, rng: @rng })
+
   live = @live_addresses()
   @rng.sample(live, live.size * share / 100)
 }
 
 // Stops a share of the live nodes without warning, and returns their addresses.
 pub fn Cluster.fail_nodes(edit self, share: Percent) -> List<Address> {
+  claim every address in result { @failed_at.get(address) == @network.now }
+
   failed = @choose(share)
-  for address in failed { @members[address].node = none }
+  for address in failed {
+    invariant @settings == old @settings and @network.now == old @network.now
+    invariant every other, tick in old @failed_at { @failed_at.get(other) == tick }
+
+    @members[address].node = none
+    @failed_at = proof_only(@failed_at.with_entry(address, @network.now))
+  }
+
   failed
 }
 
@@ -108,11 +179,15 @@ pub fn Cluster.heal(edit self) {
 pub fn Cluster.set_loss(edit self, loss: Percent) { @network.loss = loss }
 
 pub fn Cluster.run_round(edit self) {
+  claim @network.now == old @network.now + ticks_per_round
+
   for _ in 0..ticks_per_round { @tick() }
   @round += 1
 }
 
 fn Cluster.tick(edit self) {
+  claim @network.now == old @network.now + 1
+
   arriving = @network.tick(edit @rng)
   var requests = List<Message>()
   for edit member in @members {
@@ -127,11 +202,16 @@ fn Cluster.tick(edit self) {
 }
 
 fn Cluster.send(edit self, take message: Message) {
+  proved require is_truthful(message, @network.now, @failed_at)
+
   kind = message.kind
   if not @network.send(message, edit @rng) { @swaps.count_lost(kind) }
 }
 
 fn Cluster.deliver(edit self, message: Message) {
+  proved require 0 <= @network.now - message.sent_at <= @settings.max_delay_ticks
+  proved require is_truthful(message, message.sent_at, @failed_at)
+
   // A message of either kind that meets a split or a dead node changes no node, and isn't answered.
   claim if not (old self).is_same_side(message.from, message.to)
       or not (old self).is_live(message.to) {

@@ -4,8 +4,9 @@ import random
 pub type Address = Size
 pub type Positive = Int where 1 <= it <= 1_000_000_000
 
-// The age is at least the number of ticks since the address's owner gave it out.
-pub data Contact { address: Address, age: Size }
+// The age is at least the number of ticks since the address's owner gave it out. That was at the
+// true tick `given_at`, which goes with each copy, and which no node can read.
+pub data Contact { address: Address, age: Size, given_at: ProofOnly<Int> = proof_only(0) }
 
 pub type ContactList {
   pub readonly owner: Address,
@@ -70,7 +71,9 @@ pub fn ContactList.remove(edit self, address: Address) {
 pub fn ContactList.grow_older(edit self) {
   claim every contact in @contacts {
     any before in old @contacts {
-      contact.address == before.address and contact.age == before.age + 1
+      contact.address == before.address
+        and contact.age == before.age + 1
+        and contact.given_at == before.given_at
     }
   }
 

@@ -2,6 +2,11 @@ import random
 
 fn contact(address: Address, age: Size) -> Contact { Contact { address, age } }
 
+// A Contact has a field that only proofs can see, so tests compare the other two.
+fn with_ages(listed: [Contact]) -> List<(Int, Int)> {
+  listed.map(one => (Int(one.address), Int(one.age)))
+}
+
 // Node 0's list, with three places and an age limit of 10.
 fn list_of(contacts: [Contact]) -> ContactList {
   var list = ContactList(0, 3, 10)
@@ -19,35 +24,35 @@ test "a list turns away its owner, duplicates, stale contacts and what doesn't f
     contact(4, 0),
     contact(5, 0),
   ])
-  expect list.contacts == [contact(1, 5), contact(3, 10), contact(4, 0)]
+  expect with_ages(list.contacts) == [(1, 5), (3, 10), (4, 0)]
 }
 
 test "free places are filled before a contact that was given away is replaced" {
   var list = list_of([contact(1, 1), contact(2, 2)])
   list.merge([contact(3, 3)], [1])
-  expect list.contacts == [contact(1, 1), contact(2, 2), contact(3, 3)]
+  expect with_ages(list.contacts) == [(1, 1), (2, 2), (3, 3)]
 
   // Node 9 was given away too, but has left the list since.
   list.merge([contact(4, 4), contact(5, 5)], [9, 1])
-  expect list.contacts == [contact(4, 4), contact(2, 2), contact(3, 3)]
+  expect with_ages(list.contacts) == [(4, 4), (2, 2), (3, 3)]
 }
 
 test "an address that goes both ways stays, at the age that it had" {
   var list = list_of([contact(1, 9), contact(2, 2), contact(3, 3)])
   list.merge([contact(4, 4), contact(1, 0)], [1, 2])
-  expect list.contacts == [contact(1, 9), contact(4, 4), contact(3, 3)]
+  expect with_ages(list.contacts) == [(1, 9), (4, 4), (3, 3)]
 }
 
 test "what was given first is replaced first" {
   var list = list_of([contact(1, 1), contact(2, 2), contact(3, 3)])
   list.merge([contact(4, 4)], [2, 3])
-  expect list.contacts == [contact(1, 1), contact(4, 4), contact(3, 3)]
+  expect with_ages(list.contacts) == [(1, 1), (4, 4), (3, 3)]
 }
 
 test "a contact is retired once it passes the age limit" {
   var list = list_of([contact(1, 9), contact(2, 10)])
   list.grow_older()
-  expect list.contacts == [contact(1, 10)]
+  expect with_ages(list.contacts) == [(1, 10)]
 }
 
 test "the first of equally old contacts is the oldest" {

@@ -59,7 +59,9 @@ pub type Node {
 // Says that `contact` is one of `originals`, made older by exactly `ticks`.
 spec fn is_aged_copy(contact: Contact, originals: [Contact], ticks: Int) -> Bool {
   any original in originals {
-    contact.address == original.address and contact.age == original.age + ticks
+    contact.address == original.address
+      and contact.age == original.age + ticks
+      and contact.given_at == original.given_at
   }
 }
 
@@ -217,7 +219,9 @@ pub fn Node.receive(edit self, message: Message, edit rng: random.Rng) -> Messag
   // A contact is unchanged, or is the sender, or was passed and has been charged for the trip.
   claim every contact in @list.contacts {
     (old @list.contacts).has(contact)
-      or contact.address == message.from and contact.age == @settings.max_delay_ticks
+      or contact.address == message.from
+        and contact.age == @settings.max_delay_ticks
+        and contact.given_at == message.sent_at
       or is_aged_copy(contact, message.contacts, @settings.max_delay_ticks)
   }
 
@@ -267,7 +271,12 @@ pub fn Node.receive(edit self, message: Message, edit rng: random.Rng) -> Messag
   if edit @pending is some(swap) and swap.partner == message.from { swap.is_partner_silent = false }
 
   // Hearing from a node directly is the only thing that renews its address.
-  sender = Contact { address: message.from, age: @settings.max_delay_ticks }
+  sender = Contact {
+    address: message.from,
+    age: @settings.max_delay_ticks,
+    given_at: message.sent_at,
+  }
+
   was_listed = @list.has(sender.address)
   @list.remove(sender.address)
   match message.kind {

@@ -12,6 +12,11 @@ const small = Settings {
 
 fn contact(address: Address, age: Size) -> Contact { Contact { address, age } }
 
+// A Contact has a field that only proofs can see, so tests compare the other two.
+fn with_ages(listed: [Contact]) -> List<(Int, Int)> {
+  listed.map(one => (Int(one.address), Int(one.age)))
+}
+
 fn message(kind: Kind, from: Address, passed: List<Contact>, round: Int = 0) -> Message {
   Message { kind, from, to: 0, round, contacts: passed }
 }
@@ -28,7 +33,7 @@ fn Node.next_request(edit self, edit rng: random.Rng) -> Message? {
 fn full_node(edit rng: random.Rng) -> Node {
   var node = Node(0, small, [], 0)
   _ = node.receive(message(:request, 1, [contact(2, 20), contact(3, 5)]), edit rng)
-  expect node.list.contacts == [contact(1, 3), contact(2, 23), contact(3, 8)]
+  expect with_ages(node.list.contacts) == [(1, 3), (2, 23), (3, 8)]
   node
 }
 
@@ -36,7 +41,7 @@ test "a swap trades the oldest contact and what was offered for what comes back"
   var rng = random.new(seed), node = full_node(edit rng)
   request = node.next_request(edit rng) else panic("no request")
   expect request.to == 2
-  expect request.contacts == [contact(1, 13)] or request.contacts == [contact(3, 18)]
+  expect with_ages(request.contacts) == [(1, 13)] or with_ages(request.contacts) == [(3, 18)]
 
   reply = message(:reply, 2, [contact(7, 1), contact(8, 2)], request.round)
   expect node.receive(reply, edit rng) is none
@@ -50,7 +55,7 @@ test "a request is answered from the list as it was, and replaces what's given" 
   expect reply is Message { kind: :reply, from: 0, to: 7, round: 5, .. }
   expect reply.contacts.size == 2
   expect (node.known() + addresses_of(reply.contacts)).sorted() == [1, 2, 3, 7, 8]
-  expect node.list.contacts.has(contact(7, 3)) and node.list.contacts.has(contact(8, 7))
+  expect with_ages(node.list.contacts).has((7, 3)) and with_ages(node.list.contacts).has((8, 7))
 }
 
 test "a lost swap costs only the partner, and its late reply replaces nothing" (seed: u32) {
@@ -77,15 +82,15 @@ test "a partner that answers is kept if there's room" {
   var rng = random.new(0), node = Node(0, small, [5], 0)
   request = node.next_request(edit rng) else panic("no request")
   _ = node.receive(message(:reply, 5, [], request.round), edit rng)
-  expect node.list.contacts == [contact(5, 3)]
+  expect with_ages(node.list.contacts) == [(5, 3)]
 }
 
 test "only an address's owner can renew it" {
   var rng = random.new(0), node = full_node(edit rng)
   _ = node.receive(message(:reply, 1, [contact(2, 0)]), edit rng)
-  expect node.list.contacts.has(contact(2, 23))
+  expect with_ages(node.list.contacts).has((2, 23))
   _ = node.receive(message(:reply, 2, []), edit rng)
-  expect node.list.contacts.has(contact(2, 3))
+  expect with_ages(node.list.contacts).has((2, 3))
 }
 
 test "an address that passes the age limit on its way is dropped" {
@@ -157,7 +162,7 @@ test "a late reply doesn't cost its sender the place that it has" (seed: u32) {
   _ = node.next_request(edit rng)
   _ = node.receive(message(:reply, 2, [contact(7, 0)], late.round), edit rng)
   expect node.known() == [1, 2, 3]
-  expect node.list.contacts.has(contact(2, 3))
+  expect with_ages(node.list.contacts).has((2, 3))
 }
 
 test "a late reply isn't taken for the answer to a newer swap with the same partner" (seed: u32) {
