@@ -6,51 +6,50 @@ data Failure { round: Int, addresses: List<Address> }
 
 pub type Lingering {
   failures: List<Failure>,
-  last_held: Map<Address, Int>,  // the last round at whose end a dead address was found
+  remaining: Set<Address>,     // the dead addresses that were still about at the last look
+  gone_in: Map<Address, Int>,  // for each of the others, the round in which it was first missing
 }
 
 // What became of one failure's addresses. `lasted` has the number of rounds that each one took to
 // go, shortest first, and leaves out those that are still about.
 pub data Outcome { round: Int, failed: Int, lasted: List<Int> }
 
-pub fn Lingering.new() -> Lingering { Lingering { failures: [], last_held: Map() } }
+pub fn Lingering.new() -> Lingering { Lingering { failures: [], remaining: Set(), gone_in: Map() } }
 
 pub fn Lingering.follow(edit self, take addresses: List<Address>, whole: Cluster) {
   if addresses.is_empty() { return }
+  @remaining.extend(addresses)
   @failures.push(Failure { round: whole.round, addresses })
   @observe(whole)
 }
 
 // Call this after each round. A copy in a message counts, since it may yet land in a list.
 pub fn Lingering.observe(edit self, whole: Cluster) {
-  if @failures.is_empty() { return }
+  if @remaining.is_empty() { return }
+  var is_held = List.filled(whole.members.size, false)
   for member in whole.members {
     running = member.node else continue
-    for contact in running.list.contacts { @note(contact.address, whole) }
+    for contact in running.list.contacts { is_held[contact.address] = true }
   }
 
   whole.network.each_in_flight(message => {
-    @note(message.from, whole)
-    for contact in message.contacts { @note(contact.address, whole) }
+    is_held[message.from] = true
+    for contact in message.contacts { is_held[contact.address] = true }
   })
+
+  for address in @remaining {
+    if not is_held[address] { @gone_in[address] = whole.round }
+  }
+
+  @remaining.retain(address => is_held[address])
 }
 
-fn Lingering.note(edit self, address: Address, whole: Cluster) {
-  if not whole.is_live(address) { @last_held[address] = whole.round }
-}
-
-// Returns none if the address is still about in round `now`.
-fn Lingering.rounds_lasted(self, address: Address, failed_in: Int, now: Int) -> Int? {
-  last = @last_held.get(address) else return 0
-  if last == now { none } else { last + 1 - failed_in }
-}
-
-pub fn Lingering.outcomes(self, now: Int) -> List<Outcome> {
+pub fn Lingering.outcomes(self) -> List<Outcome> {
   @failures.map(failure => Outcome {
     round: failure.round,
     failed: failure.addresses.size,
     lasted: failure.addresses
-      .filter_map(address => @rounds_lasted(address, failure.round, now))
+      .filter_map(address => @gone_in.get(address).map(round => round - failure.round))
       .sorted(),
   })
 }

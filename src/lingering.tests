@@ -1,8 +1,11 @@
 import ./cluster { Cluster }
 import ./contacts { Address }
+import ./network { Percent }
 import ./node { Settings }
 
 type Rounds = Int where 0 <= it <= 12
+type Event = join | fail_nodes(Percent) | loss(Percent) | run
+type Events = List<Event> where it.size <= 24
 
 const settings = Settings {
   list_limit: 5,
@@ -45,10 +48,45 @@ test "each address lasts until the first round in which it's nowhere" (
     }
 
     remaining.retain(address => is_anywhere(address, whole))
-    expect lingering.outcomes(whole.round) == [Outcome { round: before, failed: 10, lasted }]
+    expect lingering.outcomes() == [Outcome { round: before, failed: 10, lasted }]
   }
 
   if after > settings.max_age_rounds { expect remaining.is_empty() }
+}
+
+test "failures that overlap are each followed until their addresses are nowhere" (
+  seed: u32,
+  events: Events,
+) {
+  var whole = Cluster(settings, seed), lingering = Lingering()
+  var expected = List<Outcome>(), failures = List<List<Address>>()
+  start: List<Event> = [:join, :join, :run, :run, :run, :fail_nodes(50)]
+  for event in start + events {
+    match event {
+      :join => whole.join(8)
+      :loss(share) => whole.set_loss(share)
+      :run => {
+        whole.run_round()
+        lingering.observe(whole)
+      }
+      :fail_nodes(share) => {
+        failed = whole.fail_nodes(share)
+        lingering.follow(failed, whole)
+        if not failed.is_empty() {
+          expected.push(Outcome { round: whole.round, failed: failed.size, lasted: [] })
+          failures.push(failed)
+        }
+      }
+    }
+
+    for at, addresses in failures {
+      gone = addresses.count(address => not is_anywhere(address, whole))
+      expect gone >= expected[at].lasted.size  // An address that's gone never comes back.
+      expected[at].lasted.grow_to(gone, whole.round - expected[at].round)
+    }
+
+    expect lingering.outcomes() == expected
+  }
 }
 
 test "a share has gone only once that many addresses have" {

@@ -97,3 +97,13 @@ test "a mistake is refused before anything runs" with scenarios {
     expect run_command("--contacts 0 join:5").exit_code == 2
   })
 }
+
+test "an address is gone as soon as a second failure takes its last holder" with scenarios {
+  with_tool(() => {
+    gone_at_once = "Addresses of 5 nodes that failed at round 11: half gone after 0 rounds, "
+      + "90% gone after 0 rounds, all gone after 0 rounds"
+    lines =
+      report_of("join:10 run:10 loss:100% run:1 fail:50% fail:100% {each("", "run:1")}".trim())
+    expect lines.count(line => line == gone_at_once) == 2
+  })
+}

@@ -42,7 +42,7 @@ pub fn run(steps: [Step], settings: Settings, seed: Int, row_every: Positive, pr
   }
 
   print("")
-  for outcome in lingering.outcomes(whole.round) { print(report.linger_line(outcome)) }
+  for outcome in lingering.outcomes() { print(report.linger_line(outcome)) }
   print(report.swaps_line(whole.swaps))
 }
 
