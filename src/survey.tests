@@ -1,4 +1,6 @@
 import ./cluster { Cluster }
+import ./contacts { Address }
+import ./network { Percent }
 import ./node { Settings }
 
 test "a survey matches one that was worked out by hand" {
@@ -67,4 +69,109 @@ test "evenness and estimates recover from a mass failure, a split and its healin
   whole.heal()
   run(edit whole, 60)
   expect_healthy(of_side(whole, :main), 120)
+}
+
+// The rest of this file recounts a running cluster in the plainest way. It shares no code with the
+// survey, and must stay so.
+fn known_to(whole: Cluster, holder: Address) -> List<Address> {
+  running = whole.members[holder].node else panic("the holder is dead")
+  running.list.contacts.map(contact => contact.address)
+}
+
+fn count_islands(whole: Cluster, ours: [Address]) -> Int {
+  var unreached = copy ours, islands = 0
+  while unreached.pop() is some(first) {
+    islands += 1
+    var frontier: List<Address> = [first]
+    while frontier.pop() is some(one) {
+      linked = unreached.filter(
+        other => known_to(whole, one).has(other) or known_to(whole, other).has(one)
+      )
+      unreached.retain(other => not linked.has(other))
+      frontier += linked
+    }
+  }
+
+  islands
+}
+
+// Interpolates between the two nearest values.
+fn percentile(values: [F64], percent: Int) -> F64 {
+  ordered = values.sorted_by(value => value)
+  place = (ordered.size - 1) * percent
+  (below, above) = (ordered[place / 100], ordered[place.ceil_div(100)])
+  below + (above - below) * F64(place % 100) / 100.0
+}
+
+fn is_close(a: F64, b: F64) -> Bool { (a - b).abs() < 1e-9 }
+
+fn expect_recount(whole: Cluster, side: Side) {
+  var ours = List<Address>(), theirs = List<Address>(), dead = List<Address>()
+  var guesses = List<F64>()
+  for address, member in whole.members {
+    match member.node {
+      none => dead.push(address)
+      some(_) if member.side != side => theirs.push(address)
+      some(running) => {
+        ours.push(address)
+        if running.estimate() is :about(nodes) { guesses.push(F64(nodes)) }
+      }
+    }
+  }
+
+  found = of_side(whole, side)
+  held = ours.flat_map(holder => known_to(whole, holder))
+  expect found.live == ours.size
+  expect found.islands == count_islands(whole, ours)
+  expect found.contacts == held.size
+  expect found.dead_contacts == held.count(address => dead.has(address))
+  expect found.cut_off_contacts == held.count(address => theirs.has(address))
+  expect found.estimating == guesses.size
+
+  expect (found.known_by is none) == ours.is_empty()
+  live = F64(ours.size)
+  if found.known_by is some(known) {
+    holders = ours.map(address => held.count(other => other == address))
+    expect known.least == holders.min() and known.most == holders.max()
+    expect is_close(known.mean, F64(holders.sum()) / live)
+    scaled_variance = ours.size * holders.sum(count => count * count) - holders.sum().pow(2)
+    expect is_close(known.deviation, F64(scaled_variance).sqrt() / live)
+  }
+
+  expect (found.accuracy is none) == guesses.is_empty()
+  if found.accuracy is some(judged) {
+    misses = guesses.map(guess => (guess / live - 1.0).abs())
+    expect is_close(judged.median, percentile(guesses, 50))
+    expect is_close(judged.median_miss, percentile(misses, 50))
+    expect is_close(judged.ninetieth_miss, percentile(misses, 90))
+  }
+}
+
+type Few = Int where 1 <= it <= 6
+type Event = join(Few) | fail_nodes(Percent) | split(Percent) | heal | loss(Percent) | run(Few)
+type Events = List<Event> where it.size <= 12
+
+test "each side's survey matches a plain recount of its nodes" (
+  seed: u32,
+  list_limit: Few,
+  events: Events,
+) {
+  var whole = Cluster(Settings { ..settings, list_limit, swap_size: 2, min_repeats: 2 }, seed)
+  whole.join(20)
+  run(edit whole, 10)
+
+  // Every plan passes through a split in which both sides hold dead and cut-off contacts.
+  start: List<Event> = [:run(3), :split(40), :fail_nodes(20), :join(3), :run(2)]
+  for event in start + events {
+    match event {
+      :join(count) => whole.join(count)
+      :fail_nodes(share) => { _ = whole.fail_nodes(share) }
+      :split(share) => { _ = whole.split(share) }
+      :heal => whole.heal()
+      :loss(share) => whole.set_loss(share)
+      :run(rounds) => run(edit whole, rounds)
+    }
+
+    for side in Side.all { expect_recount(whole, side) }
+  }
 }
