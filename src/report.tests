@@ -1,5 +1,6 @@
 import ./cluster { SwapCounts }
 import ./lingering { Outcome }
+import ./node { Settings }
 import ./survey { Accuracy, KnownBy, Survey }
 
 test share {
@@ -39,3 +40,36 @@ test "addresses that are still about aren't reported as gone" {
 
 expect swaps_line(SwapCounts { started: 10, answered: 4, lost_outbound: 3, lost_halfway: 2 })
   == "Swaps: 10 started, 4 answered, 3 lost outbound, 2 lost halfway, 1 under way"
+
+test "a node is shown with its own estimate and contacts, youngest first and aged in rounds" {
+  settings = Settings {
+    list_limit: 4,
+    swap_size: 2,
+    max_age_rounds: 8,
+    memory_rounds: 10,
+    min_repeats: 4,
+    max_delay_ticks: 3,
+  }
+
+  var whole = Cluster(settings, 1)
+  whole.join(12)
+  for _ in 0..each(8, 14) { whole.run_round() }
+  for address, member in whole.members {
+    running = member.node else panic("no node has failed")
+    (belief, some(listed)) =
+      node_line(whole, address).cut_text(", and knows ") else panic("no contacts")
+    expect belief == match running.estimate() {
+      :not_yet(repeats) => "node {address} has no estimate yet ({repeats} of 4 repeats)"
+      :about(count) => "node {address} estimates {count} nodes"
+    }
+
+    var expected = List<Text>()
+    for age in 0..=80 {
+      for contact in running.list.contacts {
+        if contact.age == age { expected.push("{contact.address} ({age / 10}.{age % 10})") }
+      }
+    }
+
+    expect listed == expected.join(", ")
+  }
+}

@@ -1,0 +1,113 @@
+import ./cluster { Side }
+import ./network { Percent }
+import ./plan { Share }
+
+type Few = Int where 1 <= it <= 6
+
+type Event =
+  | join(Few)
+  | run(Few)
+  | fail_nodes(Percent)
+  | split_or_heal(Share)
+  | loss(Percent)
+  | show(Few)
+
+type Events = List<Event> where it.size <= 10
+
+const settings = Settings {
+  list_limit: 4,
+  swap_size: 2,
+  max_age_rounds: 8,
+  memory_rounds: 10,
+  min_repeats: 2,
+  max_delay_ticks: 6,
+}
+
+// Makes a valid plan, which begins with a failure during a split.
+fn plan_of(events: [Event]) -> List<Step> {
+  var steps: List<Step> = [:join(16), :run(12), :split(40), :fail_nodes(25), :run(2)]
+  var is_split = true
+  for event in events {
+    steps.push(match event {
+      :join(count) => :join(count)
+      :run(rounds) => :run(rounds)
+      :fail_nodes(share) => :fail_nodes(share)
+      :split_or_heal(share) => if is_split { :heal } else { :split(share) }
+      :loss(share) => :loss(share)
+      :show(address) => :show(address)
+    })
+
+    if event is :split_or_heal(_) { is_split = not is_split }
+  }
+
+  steps
+}
+
+// Takes the same steps on a second cluster, and says what happened to it. The numbers of nodes that
+// failed or were cut off come from counting its members.
+fn retold(steps: [Step], seed: Int, row_every: Int) -> List<Text> {
+  var twin = Cluster(settings, seed), lingering = Lingering(), rounds_run = 0, side_b = 0
+  var lines: List<Text> = [report.groups, report.headings()]
+  for step in steps {
+    live = twin.live_addresses()
+    match step {
+      :join(count) => {
+        twin.join(count)
+        lines.push("-- {report.nodes(twin.live_addresses().size - live.size)} joined")
+      }
+      :run(rounds) => for left in reverse 0..rounds {
+        twin.run_round()
+        lingering.observe(twin)
+        rounds_run += 1
+        if left > 0 and rounds_run % row_every != 0 { continue }
+        rows: List<(Text, Side)> = if side_b > 0 {
+          [("A", :main), ("B", :cut_off)]
+        } else {
+          [("all", :main)]
+        }
+
+        for (label, side) in rows {
+          lines.push(report.row(rounds_run, label, survey.of_side(twin, side)))
+        }
+      }
+      :fail_nodes(share) => {
+        _ = twin.fail_nodes(share)
+        failed = live.filter(address => not twin.is_live(address))
+        expect failed.size == live.size * share / 100
+        lingering.follow(failed, twin)
+        lines.push("-- {report.nodes(failed.size)} failed")
+      }
+      :split(share) => {
+        _ = twin.split(share)
+        side_b = live.count(address => twin.members[address].side == :cut_off)
+        expect side_b == live.size * share / 100
+        lines.push("-- the network split, with {report.nodes(side_b)} on side B")
+      }
+      :heal => {
+        twin.heal()
+        side_b = 0
+        lines.push("-- the split healed")
+      }
+      :loss(share) => {
+        twin.set_loss(share)
+        lines.push("-- the network now loses {share}% of messages")
+      }
+      :show(address) => lines.push("-- {report.node_line(twin, address)}")
+    }
+  }
+
+  lines.push("")
+  for outcome in lingering.outcomes() { lines.push(report.linger_line(outcome)) }
+  lines + [report.swaps_line(twin.swaps)]
+}
+
+test "the report tells what happened, with the right round and side on each row" (
+  seed: u32,
+  row_every: Few,
+  events: Events,
+) {
+  steps = plan_of(events)
+  var printed = List<Text>()
+  run(steps, settings, seed, row_every, line => printed.push(line))
+  expect printed == retold(steps, seed, row_every)
+}
