@@ -177,3 +177,28 @@ test "nodes that join during a split land on both sides" {
   cluster.join(100)
   expect 15 < cluster.members[200..].count(member => member.side == :cut_off) < 45
 }
+
+test "nodes start their rounds at different ticks" {
+  var cluster = Cluster(modest, 5)
+  cluster.join(1000)
+  for _ in 0..ticks_per_round {
+    before = cluster.swaps.started
+    cluster.tick()
+    expect 60 < cluster.swaps.started - before < 140
+  }
+
+  // The first node has no introducer, and may have had nobody to ask.
+  expect 999 <= cluster.swaps.started <= 1000
+}
+
+test "old and new nodes are as likely to fail, to be cut off and to be introducers" {
+  var cluster = Cluster(modest, 6)
+  cluster.join(1000)
+  _ = cluster.split(40)
+  expect 160 < cluster.members[..500].count(member => member.side == :cut_off) < 240
+  expect 160 < cluster.fail_nodes(40).count(address => address < 500) < 240
+
+  cluster.join(100)
+  introducers = cluster.members[1000..].flat_map(member => member.node?.introducers else [])
+  expect 100 < introducers.count(address => address < 500) < 180
+}

@@ -41,3 +41,16 @@ test "the share that's lost is the one that was set" {
   expect 1900 < lost_of_10_000(20) < 2100
   expect lost_of_10_000(100) == 10_000
 }
+
+test "each delay is as likely, and messages that arrive together are reordered" {
+  var rng = random.new(1), network = Network(3)
+  for number in 0..3000 {
+    _ = network.send(Message { ..sent_at(0), to: number }, edit rng)
+  }
+
+  for _ in 0..3 {
+    arrived = network.tick(edit rng).map(message => message.to)
+    expect 900 < arrived.size < 1100
+    expect not arrived.is_sorted()
+  }
+}

@@ -105,7 +105,10 @@ test "an address that passes the age limit on its way is dropped" {
 test "a node asks its introducer until it answers, at each check-in, and when it knows nobody" {
   var rng = random.new(0), node = Node(0, small, [0, 9], 0), asked_in = List<Int>()
   for round in 1..=42 {
-    if round == 4 { _ = node.receive(message(:reply, 9, [], 3), edit rng) }
+    if round == 4 {
+      _ = node.receive(message(each(Kind.all), 9, [], 3), edit rng)
+    }
+
     if round != 30 { _ = node.receive(message(:reply, 1, []), edit rng) }
     if node.next_request(edit rng)?.to == 9 { asked_in.push(round) }
   }
@@ -225,4 +228,19 @@ test "an address that passes the age limit on its way is no sighting, but one th
   ]
   _ = node.receive(message(each(Kind.all), 1, passed), edit rng)
   expect node.sightings.addresses() == [3, 4, 5, 6]
+}
+
+test "a node that's checking in, or knows nobody, asks each of its introducers as often" {
+  var rng = random.new(0), node = Node(0, small, [7, 8, 9], 0)
+  is_alone = each(true, false)
+  var asked = List<Address?>()
+  for round in 1..=6000 {
+    if not is_alone { _ = node.receive(message(:reply, 1, []), edit rng) }
+    request = node.next_request(edit rng)
+    if (round % 20 == 0) != is_alone { asked.push(request?.to) }
+  }
+
+  for introducer in 7..=9 {
+    expect asked.size / 4 < asked.count(address => address == introducer) < asked.size * 5 / 12
+  }
 }
