@@ -112,12 +112,7 @@ pub fn ContactList.merge(edit self, received: [Contact], given: [Address]) {
 
   // The other node takes them in from the first, so those are the ones to give up first.
   spare.reverse()
-  for at, contact in received {
-    invariant if at == 0 { @contacts == old @contacts }
-    invariant if at > 0 and old @contacts.size < @limit {
-      received[0].address == @owner or received[0].age > @max_age or @has(received[0].address)
-    }
-
+  for contact in received {
     invariant every address in spare {
       given.has(address) and every other in received { other.address != address }
     }

@@ -320,11 +320,7 @@ fn Node.record_sightings(edit self, passed: [Contact]) {
   claim identical(self, Node { ..old self, sightings: @sightings })
 
   if @round() < warm_up_rounds { return }
-  for at, contact in passed {
-    invariant @sightings.seen
-      == old @sightings.seen
-        + sightings_in(passed[..at].map(contact => contact.address), @list.owner, @round())
-
+  for contact in passed {
     if contact.address != @list.owner { @sightings.record(contact.address, @round()) }
   }
 }

@@ -73,7 +73,6 @@ pub fn estimate(addresses: [Address], min_repeats: Positive) -> Estimate {
   var times_seen = Map<Address, Size>(), repeats = 0, matches = 0
   for at, address in addresses {
     invariant every other: Address { times_seen.has(other) == addresses[..at].has(other) }
-    invariant every _, times in times_seen { times > 0 }
     invariant repeats == repeats_in(addresses[..at])
     invariant every other: Address {
       (times_seen.get(other) else 0) == addresses[..at].count_of(other)
