@@ -213,8 +213,8 @@ fn Cluster.deliver(edit self, message: Message) {
   proved require is_truthful(message, message.sent_at, @failed_at)
 
   // A message of either kind that meets a split or a dead node changes no node, and isn't answered.
-  claim if not (old self).is_same_side(message.from, message.to)
-      or not (old self).is_live(message.to) {
+  claim if (old @members)[message.from].side != (old @members)[message.to].side
+      or (old @members)[message.to].node is none {
     identical(@members, old @members) and identical(@network, old @network)
   }
 

@@ -152,7 +152,7 @@ pub fn Node.tick(edit self, edit rng: random.Rng) -> Message? {
     }
   }
 
-  // It asks an introducer, if it has one, exactly when it's checking in or knows nobody.
+  // If it has introducers, it asks one when it's checking in or knows nobody, and else a contact.
   claim if @ticks % ticks_per_round == 0 and not @introducers.is_empty() {
     result is some(request)
       and if @is_check_in_due() or @list.contacts.is_empty() {
@@ -176,6 +176,7 @@ pub fn Node.tick(edit self, edit rng: random.Rng) -> Message? {
   // A swap lasts for one round.
   claim @ticks == old @ticks + 1
   claim if @ticks % ticks_per_round != 0 { result is none and @pending == old @pending }
+  claim if @ticks % ticks_per_round == 0 and result is none { @pending is none }
   claim if result is some(request) {
     request.kind == :request
       and request.round == @ticks / ticks_per_round

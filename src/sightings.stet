@@ -22,7 +22,11 @@ pub fn Sightings.forget_before(edit self, round: Int) {
   @seen.retain(sighting => sighting.round >= round)
 }
 
-pub fn Sightings.addresses(self) -> List<Address> { @seen.map(sighting => sighting.address) }
+pub fn Sightings.addresses(self) -> List<Address> {
+  claim result.size == @seen.size and every at, sighting in @seen { result[at] == sighting.address }
+
+  @seen.map(sighting => sighting.address)
+}
 
 pub spec fn repeats_in(addresses: [Address]) -> Int {
   last = addresses.last() else return 0
