@@ -9,6 +9,8 @@
   side, since it can't sight the others.
 - **Should the sides find each other when a split ends?** The spec doesn't say, and by then each
   side may have retired every address of the other. Here they do, through their introducers.
+- **Is an address that arrives past the age limit a sighting?** Here it isn't, since it's retired
+  on arrival and is likely to be dead.
 
 ## Rules that must always hold
 1. My contact list never exceeds its limit, and never holds me or anyone twice.
@@ -34,7 +36,7 @@
 - A node counts no sightings before its tenth round. It remembers those of the current round and of
   the `--memory` rounds before it, so it can lose its estimate again.
 - A repeat is any sighting of an address after the first that the node remembers.
-- An estimate includes the node itself, and is never below the number of nodes that it has sighted.
+- An estimate includes the node itself, and is above the number of nodes that it remembers sighting.
 - The shares in `fail` and `split` are rounded down to whole nodes. A failed node never returns.
 - A row is printed every `--every` rounds, and at the end of each `run`.
 - Counts and settings go up to a billion, which keeps the arithmetic on ticks in range.

@@ -55,7 +55,7 @@ Swaps: 129999 started, 113952 answered, 15691 lost outbound, 172 lost halfway, 1
   `sd`, is more even. Lists of 20 that were drawn at random would give about 4.5.
 - **contacts** gives the shares of all contacts that are dead, or live but across the split.
 - **estimates** gives the share of nodes that have one, and their median. `miss` is the median
-  distance from `live`, and `miss90` the distance that nine in ten are within.
+  distance from `live`, and `miss90` the 90th percentile. All three interpolate between neighbors.
 - A dead address is **gone** when no list and no message holds it.
 - A swap is **lost halfway** when the partner acted on it and the reply never arrived.
 
@@ -72,24 +72,50 @@ has the choices that the spec left open.
 
 ## What's proved
 
-- A contact list never exceeds its limit, and never holds its owner, a duplicate or a contact past
-  the age limit.
+Of one node, whatever messages it gets:
+
+- Its list never exceeds its limit, and never holds its owner, a duplicate or a contact past the age
+  limit.
 - Passing an address along never makes it look younger. A node sends it at the age that it has
   there, the receiver adds the longest that the trip can take, and each tick adds one. An address
   that a node holds only gets younger by a message from its owner.
-- A node says that it has no estimate exactly when the sightings that it remembers have too few
-  repeats. Which sightings it records and forgets is only tested.
-- A node that knows anyone starts a swap in each round, with its oldest contact unless a check-in
-  with an introducer is due. When one is due is only tested.
-- While a node hears nothing, it loses no contact but its swap's partner and those past the age limit.
+- If it knows anyone it starts a swap in each round, with its oldest contact unless a check-in is
+  due. When one is due, or it knows nobody, it asks an introducer if it has any. When a check-in is
+  due is only tested.
+- As time passes it loses just the contacts that pass the age limit, and a partner that's still
+  silent when the round ends. Any message from the partner, even a request, ends that silence.
+- A reply that's late or repeated costs it no contact, and isn't taken for the answer to another
+  swap. The first part needs a delay within the age limit, and the command refuses any other.
+- It records and forgets exactly the sightings that NOTES.md describes, and says that it has no
+  estimate exactly when those have too few repeats.
+- Its estimate is one for itself, plus its pairs of sightings divided by the pairs that match, to the
+  nearest whole number. If it remembers more different nodes than that ratio, it uses their number.
+  So an estimate is always above the number of nodes that it remembers sighting.
+
+Of the simulated cluster, through any joins, failures, splits and losses:
+
+- The network delivers a message within the longest delay, or refuses it when it's sent. It never
+  makes one up or changes one. That none arrives twice is only tested.
+- Every address in every list is at least as old as the true time since its owner gave that copy
+  out. For one in a message, that holds as of when the message was sent.
+- A node that failed longer ago than the age limit is in no list, and a failed node never returns.
+- A message that arrives across a split, or for a dead node, changes no node and isn't answered.
+  That every other message reaches its node is only tested.
+- A new node is on its first introducer's side.
+
+The true times are kept in fields that only proofs can see, so no node can use them and they cost
+nothing. The proofs cover calls that return, and don't rule out a panic.
 
 ## What's only tested
 
-- That the network keeps to its longest delay, and so a dead node's address never looks younger than
-  its death and is in no list past the age limit. This is checked at each tick of generated plans.
-- Which contacts a swap trades, including when swaps overlap or a reply is late.
-- That nodes are known evenly, that estimates come close, and that both recover from failures and
-  splits. These are statistical, and are tested on fixed seeds.
-- The report's figures, the reading of plans and options, and that a seed repeats its report.
+- Which contacts a swap trades, including when swaps overlap.
+- That a new node gets three different live introducers, and that failures and splits take the
+  right share of the nodes.
+- That what's meant to be random is spread evenly, that nodes are known evenly, that estimates come
+  close, and that both recover from failures and splits. These are tested on fixed seeds.
+- The report. On generated plans, each side's figures are compared with a plain recount of its
+  nodes, lingering with a plain search, and the printed lines with a second run of the plan. Each
+  swap is counted as answered, lost or under way, at every tick.
+- The reading of plans and options, and that a seed repeats its report.
 
 Indexes and arithmetic that aren't proved safe are checked at run time.
