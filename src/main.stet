@@ -56,6 +56,12 @@ fn Options.settings(self) -> Settings {
   }
 }
 
+// Rows can be minutes apart, and one that waited in a buffer would be lost if the run were stopped.
+fn print_now(line: Str) {
+  Console.print(line)
+  _ = Stdout.flush()  // If output is lost, the runtime says so, and exits with 101.
+}
+
 fn main() -> u8 {
   options = cli.read<Options>("shuffle") catch e { return cli.report(e) }
   settings = options.settings() catch e { return cli.report(e) }
@@ -64,6 +70,6 @@ fn main() -> u8 {
     return io.report(2, "shuffle: step {e.number}, {e.word}: {problem}")
   }
 
-  simulation.run(steps, settings, options.seed, options.row_every, line => Console.print(line))
+  simulation.run(steps, settings, options.seed, options.row_every, print_now)
   0
 }
