@@ -8,4 +8,10 @@ expect_quick() {
   timeout 30 "$PROGRAM" "$@" > out || { echo "failed or too slow: $name"; exit 1; }
 }
 
-expect_quick 'rounds after failures' --every 20000 join:500000 fail:100% join:10 run:20000
+repeated() { yes "$1" | head -n 20000; }
+
+# No kind of step, and no part of the report, goes through all the nodes that have ever failed.
+for steps in 'run:1' 'join:1 fail:10%' 'join:1 run:1 fail:10%' 'split:50% run:1 heal' \
+  'loss:5% show:0 show:500000'; do
+  expect_quick "$steps, after many failures" join:500000 fail:100% join:10 $(repeated "$steps")
+done
