@@ -26,6 +26,8 @@ type FailureTicks = SpecMap<Address, Int>
 pub type Cluster {
   pub readonly settings: Settings,
   pub readonly members: List<Member>,  // An address is an index here, and is never used again.
+  pub readonly live: List<Address>,  // Loop over these, since in a long run most members are dead.
+  cut_off: List<Address>,  // the members on that side, live or dead
   pub readonly network: Network,
   pub readonly round: Size,
   pub readonly swaps: SwapCounts,
@@ -67,6 +69,14 @@ pub type Cluster {
     }
   }
   claim @network.max_delay_ticks == @settings.max_delay_ticks
+  // The two lists of addresses agree with the members.
+  claim every address: Address {
+    @live.has(address) == (address < @members.size and @members[address].node is not none)
+  }
+  claim @live.all_distinct(address => address)
+  claim every address: Address {
+    @cut_off.has(address) == (address < @members.size and @members[address].side == :cut_off)
+  }
 
 // Says that a node hadn't failed before this tick.
 spec fn was_live(address: Address, tick: Int, failed_at: FailureTicks) -> Bool {
@@ -90,6 +100,8 @@ pub fn Cluster.new(settings: Settings, seed: Int) -> Cluster {
   Cluster {
     settings,
     members: [],
+    live: [],
+    cut_off: [],
     network: Network(settings.max_delay_ticks),
     round: 0,
     swaps: SwapCounts {},
@@ -104,15 +116,10 @@ pub fn Cluster.is_same_side(self, a: Address, b: Address) -> Bool {
   @members[a].side == @members[b].side
 }
 
-pub fn Cluster.live_addresses(self) -> List<Address> {
-  claim every address in result { address < @members.size and @is_live(address) }
+pub fn Cluster.is_split(self) -> Bool { not @cut_off.is_empty() }
 
-  var live = List<Address>()
-  for address in 0..@members.size {
-    if @is_live(address) { live.push(address) }
-  }
-
-  live
+pub fn Cluster.live_node(self, address: Address) -> read Node {
+  @members[address].node else panic("only a live node is looked up")
 }
 
 // Says that a node is live, and on its first introducer's side, or the main side if it has none.
@@ -129,14 +136,14 @@ pub fn Cluster.join(edit self, count: Positive) {
   claim @members.size == old @members.size + count
   claim every address in old @members.size..@members.size { is_with_introducer(@members, address) }
 
-  var live = @live_addresses()
   for _ in 0..count {
-    introducers = @rng.sample(live, introducer_count)
+    introducers = @rng.sample(@live, introducer_count)
     side = if introducers.first() is some(first) { @members[first].side } else { Side.main }
     address = @members.size
     phase = @rng.below(ticks_per_round)
     @members.push(Member { node: Node(address, @settings, introducers, phase), side })
-    live.push(address)
+    @live.push(address)
+    if side == :cut_off { @cut_off.push(address) }
   }
 }
 
@@ -145,8 +152,7 @@ fn Cluster.choose(edit self, share: Percent) -> List<Address> {
   claim every address in result { address < @members.size and @is_live(address) }
   claim identical(self, Cluster { ..old self, rng: @rng })
 
-  live = @live_addresses()
-  @rng.sample(live, live.size * share / 100)
+  @rng.sample(@live, @live.size * share / 100)
 }
 
 // Stops a share of the live nodes without warning, and returns their addresses.
@@ -162,6 +168,7 @@ pub fn Cluster.fail_nodes(edit self, share: Percent) -> List<Address> {
     @failed_at = proof_only(@failed_at.with_entry(address, @network.now))
   }
 
+  @live.retain(address => @members[address].node is not none)
   failed
 }
 
@@ -169,11 +176,15 @@ pub fn Cluster.fail_nodes(edit self, share: Percent) -> List<Address> {
 pub fn Cluster.split(edit self, share: Percent) -> Size {
   chosen = @choose(share)
   for address in chosen { @members[address].side = :cut_off }
+  @cut_off.extend(chosen)
   chosen.size
 }
 
 pub fn Cluster.heal(edit self) {
-  for edit member in @members { member.side = :main }
+  claim every member in @members { member.side == :main }
+
+  for address in @cut_off { @members[address].side = :main }
+  @cut_off.clear()
 }
 
 pub fn Cluster.set_loss(edit self, loss: Percent) { @network.loss = loss }
@@ -190,10 +201,22 @@ fn Cluster.tick(edit self) {
 
   arriving = @network.tick(edit @rng)
   var requests = List<Message>()
-  for edit member in @members {
-    if edit member.node is some(running) and running.tick(edit @rng) is some(request) {
-      requests.push(request)
+  for at, address in @live {
+    // The nodes that haven't had their turn are still a tick behind the network.
+    invariant every place, other in @live {
+      if @members[other].node is some(holder) {
+        are_truthful(
+          holder.list.contacts,
+          if place < at { @network.now } else { @network.now - 1 },
+          @failed_at,
+        )
+      }
     }
+
+    invariant every request in requests { is_truthful(request, @network.now, @failed_at) }
+
+    edit running = @members[address].node else panic("a live address has a node")
+    if running.tick(edit @rng) is some(request) { requests.push(request) }
   }
 
   @swaps.started += requests.size

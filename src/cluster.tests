@@ -26,7 +26,7 @@ fn Cluster.contacts_of(self, address: Address) -> List<Contact> {
 
 // Counts the contacts, in all lists, for which `matches(holder, address)` is true.
 fn Cluster.count_links(self, matches: fn(Address, Address) -> Bool) -> Int {
-  @live_addresses().sum(holder => @contacts_of(holder).count(held => matches(holder, held.address)))
+  @live.sum(holder => @contacts_of(holder).count(held => matches(holder, held.address)))
 }
 
 fn settled(size: Positive, seed: Int) -> Cluster {
@@ -38,7 +38,7 @@ fn settled(size: Positive, seed: Int) -> Cluster {
 
 // Checks each list against the truth. `failed_at` has the tick at which each dead node failed.
 fn Cluster.expect_rules(self, now: Int, failed_at: Map<Address, Int>) {
-  for holder in @live_addresses() {
+  for holder in @live {
     held = @contacts_of(holder)
     expect held.size <= @settings.list_limit
     expect Set.of(held.map(contact => contact.address) + [holder]).size == held.size + 1
@@ -133,6 +133,7 @@ test "a message arrives only if its recipient is live, and by then on its sender
   for address, side in sides { cluster.members[address].side = side }
   if not is_sender_live { cluster.members[0].node = none }
   if not is_recipient_live { cluster.members[1].node = none }
+  cluster.live = cluster.live.filter(address => cluster.is_live(address))
   cluster.tick()
 
   arrives = sides[0] == sides[1] and is_recipient_live
@@ -161,7 +162,7 @@ test "a new node gets three live introducers if there are that many, and the fir
   expect cluster.members.size == founders + 8
   for address in founders..founders + 8 {
     joined = cluster.members[address].node else panic("a new node is dead")
-    earlier = cluster.live_addresses().filter(other => other < address)
+    earlier = cluster.live.filter(other => other < address)
     expect joined.introducers.size == min(3, earlier.size)
     expect Set.of(joined.introducers).size == joined.introducers.size
     expect joined.introducers.all(introducer => earlier.has(introducer))

@@ -27,9 +27,8 @@ pub fn Lingering.follow(edit self, take addresses: List<Address>, whole: Cluster
 pub fn Lingering.observe(edit self, whole: Cluster) {
   if @remaining.is_empty() { return }
   var is_held = List.filled(whole.members.size, false)
-  for member in whole.members {
-    running = member.node else continue
-    for contact in running.list.contacts { is_held[contact.address] = true }
+  for holder in whole.live {
+    for contact in whole.live_node(holder).list.contacts { is_held[contact.address] = true }
   }
 
   whole.network.each_in_flight(message => {

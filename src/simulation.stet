@@ -47,7 +47,7 @@ pub fn run(steps: [Step], settings: Settings, seed: Int, row_every: Positive, pr
 }
 
 fn print_rows(whole: Cluster, print: fn(Str)) {
-  is_split = whole.members.any(member => member.side == :cut_off)
+  is_split = whole.is_split()
   print(report.row(whole.round, if is_split { "A" } else { "all" }, survey.of_side(whole, :main)))
   if is_split {
     print(report.row(whole.round, "B", survey.of_side(whole, :cut_off)))

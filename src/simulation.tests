@@ -49,11 +49,11 @@ fn retold(steps: [Step], seed: Int, row_every: Int) -> List<Text> {
   var twin = Cluster(settings, seed), lingering = Lingering(), rounds_run = 0, side_b = 0
   var lines: List<Text> = [report.groups, report.headings()]
   for step in steps {
-    live = twin.live_addresses()
+    live = twin.live
     match step {
       :join(count) => {
         twin.join(count)
-        lines.push("-- {report.nodes(twin.live_addresses().size - live.size)} joined")
+        lines.push("-- {report.nodes(twin.live.size - live.size)} joined")
       }
       :run(rounds) => for left in reverse 0..rounds {
         twin.run_round()

@@ -28,8 +28,9 @@ data Beliefs { address: Address, known: List<Address>, estimate: Estimate }
 
 pub fn of_side(whole: Cluster, side: Side) -> Survey {
   var nodes = List<Beliefs>()
-  for address, member in whole.members {
-    if member.side == side and member.node is some(running) {
+  for address in whole.live {
+    if whole.members[address].side == side {
+      running = whole.live_node(address)
       known = running.list.contacts.map(contact => contact.address)
       nodes.push(Beliefs { address, known, estimate: running.estimate() })
     }
