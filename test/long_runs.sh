@@ -15,3 +15,5 @@ for steps in 'run:1' 'join:1 fail:10%' 'join:1 run:1 fail:10%' 'split:50% run:1 
   'loss:5% show:0 show:500000'; do
   expect_quick "$steps, after many failures" join:500000 fail:100% join:10 $(repeated "$steps")
 done
+
+expect_quick 'a long memory' --memory 1000000 --every 100000 join:10 run:100000
