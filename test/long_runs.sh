@@ -16,4 +16,7 @@ for steps in 'run:1' 'join:1 fail:10%' 'join:1 run:1 fail:10%' 'split:50% run:1 
   expect_quick "$steps, after many failures" join:500000 fail:100% join:10 $(repeated "$steps")
 done
 
-expect_quick 'a long memory' --memory 1000000 --every 100000 join:10 run:100000
+# A round doesn't go through a node's sightings, or move them, whether or not its memory is full.
+for memory in 1 40000 1000000; do
+  expect_quick "a memory of $memory" --memory $memory --every 100000 join:10 run:100000
+done
