@@ -51,7 +51,8 @@ pub type Node {
 }
   claim @list.limit == @settings.list_limit
   claim @list.max_age == @settings.max_age_rounds * ticks_per_round
-  claim every sighting in @sightings.seen { sighting.address != @list.owner }
+  claim every sighting in @sightings.seen.items() { sighting.address != @list.owner }
+  claim every sighting in @sightings.seen.items() { sighting.round <= @ticks / ticks_per_round }
   claim every method {
     @list.owner == old @list.owner and @settings == old @settings
   }
@@ -185,13 +186,13 @@ pub fn Node.tick(edit self, edit rng: random.Rng) -> Message? {
   }
 
   // A round's sightings are forgotten once it's further back than the node's memory, and no sooner.
-  claim @sightings.seen
+  claim @sightings.seen.items()
     == if @ticks % ticks_per_round == 0 {
-      (old @sightings.seen).filter(
+      (old @sightings.seen.items()).filter(
         sighting => sighting.round >= @ticks / ticks_per_round - @settings.memory_rounds
       )
     } else {
-      old @sightings.seen
+      old @sightings.seen.items()
     }
 
   @list.grow_older()
@@ -246,8 +247,8 @@ pub fn Node.receive(edit self, message: Message, edit rng: random.Rng) -> Messag
 
   // Once it has warmed up, it sights each address that's passed to it, unless that's its own or
   // arrives past the age limit.
-  claim @sightings.seen
-    == old @sightings.seen + sightings_in(
+  claim @sightings.seen.items()
+    == old @sightings.seen.items() + sightings_in(
       message.contacts
         .filter(contact => contact.age <= @list.max_age - @settings.max_delay_ticks)
         .map(contact => contact.address),
@@ -315,8 +316,8 @@ pub fn Node.receive(edit self, message: Message, edit rng: random.Rng) -> Messag
 
 // A message's sender is no sighting. It chose this node, so it isn't a random draw.
 fn Node.record_sightings(edit self, passed: [Contact]) {
-  claim @sightings.seen
-    == old @sightings.seen
+  claim @sightings.seen.items()
+    == old @sightings.seen.items()
       + sightings_in(passed.map(contact => contact.address), @list.owner, @round())
   claim identical(self, Node { ..old self, sightings: @sightings })
 

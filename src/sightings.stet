@@ -9,21 +9,30 @@ pub type Estimate = not_yet(repeats: Int) | about(nodes: Int)
 
 pub data Sighting { address: Address, round: Int }
 
-pub type Sightings { pub readonly seen: List<Sighting> }
+pub type Sightings { pub readonly seen: Deque<Sighting> }
+  // The oldest are at the front.
+  claim every later in 0..@seen.size {
+    every earlier in 0..later { @seen.items()[earlier].round <= @seen.items()[later].round }
+  }
 
-pub fn Sightings.new() -> Sightings { Sightings { seen: [] } }
+pub fn Sightings.new() -> Sightings { Sightings { seen: Deque() } }
 
 pub fn Sightings.record(edit self, address: Address, round: Int) {
-  @seen.push(Sighting { address, round })
+  proved require every sighting in @seen.items() { sighting.round <= round }
+
+  @seen.push_back(Sighting { address, round })
 }
 
 // Old sightings have to go, or the estimate would still count nodes that failed long ago.
 pub fn Sightings.forget_before(edit self, round: Int) {
-  @seen.retain(sighting => sighting.round >= round)
+  claim @seen.items() == (old @seen.items()).filter(sighting => sighting.round >= round)
+
+  while @seen.first() is some(oldest) and oldest.round < round { @seen.pop_front() }
 }
 
 pub fn Sightings.addresses(self) -> List<Address> {
-  claim result.size == @seen.size and every at, sighting in @seen { result[at] == sighting.address }
+  claim result.size == @seen.size
+    and every at, sighting in @seen.items() { result[at] == sighting.address }
 
   @seen.map(sighting => sighting.address)
 }
