@@ -62,7 +62,7 @@ pub fn ContactList.pick(
 
 pub fn ContactList.remove(edit self, address: Address) {
   claim @contacts == (old @contacts).filter(contact => contact.address != address)
-  claim if (old self).has(address) { @contacts.size < old @contacts.size }
+  claim @contacts.size == old @contacts.size - if (old self).has(address) { 1 } else { 0 }
 
   @contacts.retain(contact => contact.address != address)
 }
@@ -97,7 +97,8 @@ pub fn ContactList.merge(edit self, received: [Contact], given: [Address]) {
   claim every before in old @contacts { given.has(before.address) or @contacts.has(before) }
   claim @contacts.size >= old @contacts.size
 
-  // While there's room, nothing of use is turned away.
+  // While there's room, nothing is replaced, and nothing of use is turned away.
+  claim if @contacts.size < @limit { @contacts[..old @contacts.size] == old @contacts }
   claim @contacts.size == @limit or every contact in received {
     contact.address == @owner or contact.age > @max_age or @has(contact.address)
   }

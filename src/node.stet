@@ -182,6 +182,7 @@ pub fn Node.tick(edit self, edit rng: random.Rng) -> Message? {
     request.kind == :request
       and request.round == @ticks / ticks_per_round
       and @pending?.round == request.round
+      and @pending?.given == request.contacts.map(contact => contact.address)
       and silent_partner(@pending) == request.to
   }
 
@@ -240,6 +241,28 @@ pub fn Node.receive(edit self, message: Message, edit rng: random.Rng) -> Messag
   }
 
   claim (@pending is none) == (old @pending is none or answers(message, old @pending))
+  claim if @pending is some(swap) {
+    old @pending is some(before)
+      and swap.partner == before.partner
+      and swap.round == before.round
+      and swap.given == before.given
+  }
+
+  // Apart from the sender, a contact only leaves if this swap sent it to the other node, and then
+  // another takes its place.
+  spec traded = if result is some(reply) {
+    reply.contacts.map(contact => contact.address)
+  } else {
+    (old @pending)?.given else []
+  }
+
+  claim every before in old @list.contacts {
+    before.address == message.from or traded.has(before.address) or @list.contacts.has(before)
+  }
+
+  claim if @settings.max_delay_ticks <= @list.max_age {
+    @list.contacts.size >= old @list.contacts.size
+  }
 
   // Any message from the partner, and none from another node, saves it from being retired.
   spec silent = silent_partner(old @pending)
