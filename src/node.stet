@@ -54,7 +54,9 @@ pub type Node {
   claim every sighting in @sightings.seen.items() { sighting.address != @list.owner }
   claim every sighting in @sightings.seen.items() { sighting.round <= @ticks / ticks_per_round }
   claim every method {
-    @list.owner == old @list.owner and @settings == old @settings
+    @list.owner == old @list.owner
+      and @settings == old @settings
+      and @introducers == old @introducers
   }
 
 // Says that `contact` is one of `originals`, made older by exactly `ticks`.
@@ -119,7 +121,11 @@ pub fn Node.estimate(self) -> Estimate {
   sightings.estimate(@sightings.addresses(), @settings.min_repeats)
 }
 
-fn Node.round(self) -> Int { @ticks / ticks_per_round }
+fn Node.round(self) -> Int {
+  claim result * ticks_per_round <= @ticks < (result + 1) * ticks_per_round
+
+  @ticks / ticks_per_round
+}
 
 fn Node.is_check_in_due(self) -> Bool {
   // A new node that settled for whoever called it first might be on an island of newcomers. But it
@@ -147,7 +153,7 @@ pub fn Node.tick(edit self, edit rng: random.Rng) -> Message? {
   // A node that knows anyone starts a swap in each round. Unless it's checking in, no contact is
   // older than its partner.
   claim if @ticks % ticks_per_round == 0 and not @list.contacts.is_empty() { result is not none }
-  claim if result is some(request) and not @is_check_in_due() {
+  claim if result is some(request) and (@introducers.is_empty() or not @is_check_in_due()) {
     every contact in @list.contacts {
       any partner in @list.contacts { partner.address == request.to and partner.age >= contact.age }
     }
@@ -219,6 +225,9 @@ fn Node.start_swap(edit self, edit rng: random.Rng) -> Message? {
 
 // Takes in a message, and returns the reply if it's a request.
 pub fn Node.receive(edit self, message: Message, edit rng: random.Rng) -> Message? {
+  // No message can make the node skip a round, or put one off.
+  claim @ticks == old @ticks
+
   // A contact is unchanged, or is the sender, or was passed and has been charged for the trip.
   claim every contact in @list.contacts {
     (old @list.contacts).has(contact)
