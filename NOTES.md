@@ -8,7 +8,22 @@
 - **What should a node estimate during a split?** It's judged against the live nodes on its own
   side, since it can't sight the others.
 - **Should the sides find each other when a split ends?** The spec doesn't say, and by then each
-  side may have retired every address of the other. Here they do, through their introducers.
+  side may have retired every address of the other. Here they do only if some node has a live
+  introducer on the other side, and dead introducers aren't replaced. So after a mass failure, a
+  split or an outage can last for good. This ends with 30 islands:
+  `join:1000 run:40 fail:50% run:60 loss:100% run:25 loss:0% run:500`. The alternative is for nodes
+  to take new introducers from those that they hear from.
+- **Is a swap answered if its reply comes after it was given up?** Here the report says so. With
+  `--delay 10`, 99% are answered though nearly two in three are late. They could be counted apart.
+- **Should repeats count when they aren't chance?** Here they do, so a node can give an estimate
+  that's far too low. One whose first ten rounds pass in silence has no warm-up left:
+  `loss:100% join:10000 run:10 loss:0% run:10` gives a median of 56. The warm-up could start at its
+  first answer instead.
+- **Should settings that defeat the protocol be refused?** Here they run, and the report shows the
+  result. `--contacts 1` or `--max-age 1` breaks the cluster into islands, `--swap 1` gives next to
+  no estimates, and a `--swap` as large as `--contacts` makes them about a quarter too low.
+- **Should a cluster of one or two have an estimate?** Here it never does, since a message's sender
+  isn't a sighting. Counting senders would give a pair one, but they aren't random draws.
 - **Is an address that arrives past the age limit a sighting?** Here it isn't, since it's retired
   on arrival and is likely to be dead.
 
@@ -16,7 +31,8 @@
 1. My contact list never exceeds its limit, and never holds me or anyone twice.
 2. Passing an address along never makes it look younger.
 3. A node with too few repeated sightings says that it has no estimate yet.
-4. A node swaps with its oldest contact, and a swap that's lost costs it no other contact.
+4. Unless it's checking in, a node swaps with its oldest contact. A swap that's lost costs it no
+   contact but its partner.
 5. A dead node's address doesn't stay in anyone's list past the age limit.
 6. The same command gives the same report, and the report says what really happened.
 
@@ -30,13 +46,14 @@
 - A node that joins during a split is on its first introducer's side.
 - A message is dropped if its two nodes are on different sides when it would arrive.
 - A swap is given up when the next round begins. A reply that comes later only fills free places, so
-  a `--delay` of 5 or more makes nodes less evenly known. The report still counts it as answered.
+  a `--delay` of 5 or more makes nodes less evenly known.
 - A sighting is an address that's passed to a node, other than its own or one that arrives past the
-  age limit. The sender isn't one, so the nodes of a cluster of two never have an estimate.
+  age limit. The sender isn't one.
 - A node counts no sightings before its tenth round. It remembers those of the current round and of
   the `--memory` rounds before it, so it can lose its estimate again.
 - A repeat is any sighting of an address after the first that the node remembers.
 - An estimate includes the node itself, and is above the number of nodes that it remembers sighting.
 - The shares in `fail` and `split` are rounded down to whole nodes. A failed node never returns.
 - A row is printed every `--every` rounds, and at the end of each `run`.
-- Counts and settings go up to a billion, which keeps the arithmetic on ticks in range.
+- Counts and settings go up to a billion, which keeps the arithmetic on ticks in range. Nothing checks
+  that the nodes will fit in memory, at about 12 KB each.

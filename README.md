@@ -57,12 +57,16 @@ Swaps: 129999 started, 113952 answered, 15691 lost outbound, 172 lost halfway, 1
 - **estimates** gives the share of nodes that have one, and their median. `miss` is the median
   distance from `live`, and `miss90` the 90th percentile. All three interpolate between neighbors.
 - A dead address is **gone** when no list and no message holds it.
-- A swap is **lost halfway** when the partner acted on it and the reply never arrived.
+- A swap is **lost halfway** when the partner acted on it and the reply never arrived. It's
+  **answered** when the reply arrives, even if that's after the node gave the swap up.
 
-An estimate rests on the last `--memory` rounds, so it trails a change by that long. The default of
-30 suits up to about 5,000 nodes. At 10,000, most nodes have no estimate, and those that do were
-lucky in their repeats and guess low, so raise it. A run of 100,000 nodes for 100 rounds takes about
-50 seconds and 1.1 GB.
+An estimate rests on the last `--memory` rounds, so it trails a join by that long. It trails a
+failure or a split by up to `--max-age` rounds more, since the lost addresses are still passed on.
+
+With the other defaults, a memory of 30 suits up to about 5,000 nodes. At 10,000, most nodes have no
+estimate, and those that do were lucky in their repeats and guess low, so raise it. Each row recounts
+every sighting, so with a memory in the thousands, raise `--every` too. A run of 100,000 nodes for
+100 rounds takes about 50 seconds and 1.2 GB.
 
 ## The code
 
@@ -84,8 +88,10 @@ Of one node, whatever messages it gets:
   due is only tested.
 - As time passes it loses just the contacts that pass the age limit, and a partner that's still
   silent when the round ends. Any message from the partner, even a request, ends that silence.
-- A reply that's late or repeated costs it no contact, and isn't taken for the answer to another
-  swap. The first part needs a delay within the age limit, and the command refuses any other.
+- A swap only replaces the partner and the contacts that were sent to it. A reply that's late or
+  repeated isn't taken for the answer to another swap.
+- No message makes its list shorter, and a late or repeated reply costs it no contact. Both need a
+  delay within the age limit, and the command refuses any other.
 - It records and forgets exactly the sightings that NOTES.md describes, and says that it has no
   estimate exactly when those have too few repeats.
 - Its estimate is one for itself, plus its pairs of sightings divided by the pairs that match, to the
@@ -101,21 +107,24 @@ Of the simulated cluster, through any joins, failures, splits and losses:
 - A node that failed longer ago than the age limit is in no list, and a failed node never returns.
 - A message that arrives across a split, or for a dead node, changes no node and isn't answered.
   That every other message reaches its node is only tested.
-- A new node is on its first introducer's side.
+- A new node is on its first introducer's side, and healing puts every node on one side.
 
 The true times are kept in fields that only proofs can see, so no node can use them and they cost
 nothing. The proofs cover calls that return, and don't rule out a panic.
 
 ## What's only tested
 
-- Which contacts a swap trades, including when swaps overlap.
+- Which contacts a swap sends, how many, and that they're taken in, including when swaps overlap.
 - That a new node gets three different live introducers, and that failures and splits take the
   right share of the nodes.
 - That what's meant to be random is spread evenly, that nodes are known evenly, that estimates come
-  close, and that both recover from failures and splits. These are tested on fixed seeds.
+  close, and that both recover from failures and splits. These are tested on fixed seeds, and
+  NOTES.md has cases where they don't hold.
 - The report. On generated plans, each side's figures are compared with a plain recount of its
   nodes, lingering with a plain search, and the printed lines with a second run of the plan. Each
   swap is counted as answered, lost or under way, at every tick.
 - The reading of plans and options, and that a seed repeats its report.
+- That a stopped run has written its lines so far, and that past failures and a long memory don't
+  slow a round down.
 
 Indexes and arithmetic that aren't proved safe are checked at run time.
