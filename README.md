@@ -88,7 +88,7 @@ Of one node, whatever messages it gets:
   due is only tested.
 - As time passes it loses just the contacts that pass the age limit, and a partner that's still
   silent when the round ends. Any message from the partner, even a request, ends that silence.
-- A swap only replaces the partner and the contacts that were sent to it. A reply that's late or
+- In a swap it gives up only its partner and the contacts that it sent. A reply that's late or
   repeated isn't taken for the answer to another swap.
 - No message makes its list shorter, and a late or repeated reply costs it no contact. Both need a
   delay within the age limit, and the command refuses any other.
