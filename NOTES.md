@@ -1,12 +1,6 @@
 # Notes
 
 ## Open questions about the spec
-- **If a node is passed an address that it already holds, which age stands?** Taking the younger
-  one could be read as passing making it look younger, so the node keeps the age that it has. Only
-  a message from that address itself renews it.
-- **How few repeated sightings are too few?** Fewer than 10, unless `--min-repeats` says otherwise.
-- **What should a node estimate during a split?** It's judged against the live nodes on its own
-  side, since it can't sight the others.
 - **Should the sides find each other when a split ends?** The spec doesn't say, and by then each
   side may have retired every address of the other. Here they do only if some node has a live
   introducer on the other side, and dead introducers aren't replaced. So after a mass failure, a
@@ -19,13 +13,6 @@
   that's far too low. One whose first ten rounds pass in silence has no warm-up left:
   `loss:100% join:10000 run:10 loss:0% run:10` gives a median of 56. The warm-up could start at its
   first answer instead.
-- **Should settings that defeat the protocol be refused?** Here they run, and the report shows the
-  result. `--contacts 1` or `--max-age 1` breaks the cluster into islands, `--swap 1` gives next to
-  no estimates, and a `--swap` as large as `--contacts` makes them about a quarter too low.
-- **Should a cluster of one or two have an estimate?** Here it never does, since a message's sender
-  isn't a sighting. Counting senders would give a pair one, but they aren't random draws.
-- **Is an address that arrives past the age limit a sighting?** Here it isn't, since it's retired
-  on arrival and is likely to be dead.
 
 ## Rules that must always hold
 1. My contact list never exceeds its limit, and never holds me or anyone twice.
@@ -47,13 +34,21 @@
 - A message is dropped if its two nodes are on different sides when it would arrive.
 - A swap is given up when the next round begins. A reply that comes later only fills free places, so
   a `--delay` of 5 or more makes nodes less evenly known.
+- A node that's passed an address that it already holds keeps the age that it has. Only a message
+  from that address itself renews it.
 - A sighting is an address that's passed to a node, other than its own or one that arrives past the
   age limit. The sender isn't one.
 - A node counts no sightings before its tenth round. It remembers those of the current round and of
   the `--memory` rounds before it, so it can lose its estimate again.
-- A repeat is any sighting of an address after the first that the node remembers.
+- A repeat is any sighting of an address after the first that the node remembers. An estimate
+  needs 10 repeats, unless `--min-repeats` says otherwise.
+- A cluster of one or two has no estimate, since a message's sender isn't a sighting.
 - An estimate includes the node itself, and is above the number of nodes that it remembers sighting.
+- During a split, an estimate is judged against the live nodes on its own side.
 - The shares in `fail` and `split` are rounded down to whole nodes. A failed node never returns.
 - A row is printed every `--every` rounds, and at the end of each `run`.
+- Settings that defeat the protocol still run, and the report shows the result. `--contacts 1` or
+  `--max-age 1` breaks the cluster into islands, `--swap 1` gives next to no estimates, and a
+  `--swap` as large as `--contacts` makes them about a quarter too low.
 - Counts and settings go up to a billion, which keeps the arithmetic on ticks in range. Nothing checks
   that the nodes will fit in memory, at about 12 KB each.
