@@ -241,6 +241,13 @@ fn Cluster.deliver(edit self, message: Message) {
     identical(@members, old @members) and identical(@network, old @network)
   }
 
+  // A swap is answered just when its reply reaches a node that hasn't begun a later round.
+  spec is_in_time = message.kind == :reply
+    and (old @members)[message.from].side == (old @members)[message.to].side
+    and (old @members)[message.to].node is some(asker)
+    and asker.round() <= message.round
+  claim @swaps.answered == old @swaps.answered + if is_in_time { 1 } else { 0 }
+
   if @is_same_side(message.from, message.to) and edit @members[message.to].node is some(recipient) {
     if message.kind == :reply { @swaps.answered += 1 }
     if recipient.receive(message, edit @rng) is some(reply) { @send(reply) }

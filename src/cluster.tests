@@ -80,6 +80,38 @@ test "whatever happens, lists keep their rules and a dead node looks as old as i
   }
 }
 
+// Names each swap whose message of this kind is on its way, by the node and round that began it.
+fn Cluster.swaps_with(self, kind: Kind) -> List<(Address, Int)> {
+  var swaps = List<(Address, Int)>()
+  @network.each_in_flight(message => {
+    asker = if kind == :request { message.from } else { message.to }
+    if message.kind == kind { swaps.push((asker, message.round)) }
+  })
+
+  swaps
+}
+
+// This watches the network, and times each swap by the true clock.
+test "a swap is answered only if its reply arrives less than a round after its request left" (
+  seed: u32,
+  max_delay_ticks: Delay,
+) {
+  var cluster = Cluster(Settings { ..modest, max_delay_ticks }, seed)
+  var began_at = Map<(Address, Int), Int>(), times_taken = List<Int>()
+  cluster.join(8)
+  for now in 1..=120 {
+    replying = cluster.swaps_with(:reply)
+    cluster.tick()
+    for asked in cluster.swaps_with(:request) { _ = began_at.get_or_insert(asked, now) }
+    still_replying = cluster.swaps_with(:reply)
+    for ended in replying.filter(one => not still_replying.has(one)) {
+      times_taken.push(now - (began_at.get(ended) else panic("a reply had no request")))
+    }
+
+    expect cluster.swaps.answered == times_taken.count(ticks => ticks < ticks_per_round)
+  }
+}
+
 test "lists fill up, and stay nearly full when many swaps are lost halfway" {
   var cluster = settled(60, 1)
   expect cluster.count_links((_, _) => true) >= 60 * 7

@@ -121,7 +121,7 @@ pub fn Node.estimate(self) -> Estimate {
   sightings.estimate(@sightings.addresses(), @settings.min_repeats)
 }
 
-fn Node.round(self) -> Int {
+pub fn Node.round(self) -> Int {
   claim result * ticks_per_round <= @ticks < (result + 1) * ticks_per_round
 
   @ticks / ticks_per_round
