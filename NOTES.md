@@ -7,8 +7,6 @@
   split or an outage can last for good. This ends with 30 islands:
   `join:1000 run:40 fail:50% run:60 loss:100% run:25 loss:0% run:500`. The alternative is for nodes
   to take new introducers from those that they hear from.
-- **Is a swap answered if its reply comes after it was given up?** Here the report says so. With
-  `--delay 10`, 99% are answered though nearly two in three are late. They could be counted apart.
 - **Should repeats count when they aren't chance?** Here they do, so a node can give an estimate
   that's far too low. One whose first ten rounds pass in silence has no warm-up left:
   `loss:100% join:10000 run:10 loss:0% run:10` gives a median of 56. The warm-up could start at its
@@ -22,6 +20,7 @@
    contact but its partner.
 5. A dead node's address doesn't stay in anyone's list past the age limit.
 6. The same command gives the same report, and the report says what really happened.
+7. Every swap is counted exactly once, and as answered only if its reply came in time.
 
 ## Other rules
 - A round is 10 ticks. Nodes start their rounds at different ticks, and share no clock.

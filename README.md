@@ -47,7 +47,7 @@ round side    live islands  least  mean most    sd    dead cut-off    have  medi
   220  all     500       1     11  20.0   30   3.0      0%      0%    100%     510    5.2%   13.8%
 
 Addresses of 500 nodes that failed at round 40: half gone after 28 rounds, 90% gone after 31 rounds, all gone after 34 rounds
-Swaps: 129999 started, 113952 answered, 15691 lost outbound, 172 lost halfway, 184 under way
+Swaps: 129999 started, 113952 answered, 0 answered late, 15691 lost outbound, 172 lost halfway, 184 under way
 ```
 
 - **islands** counts the groups of nodes that have no contact between them.
@@ -58,7 +58,8 @@ Swaps: 129999 started, 113952 answered, 15691 lost outbound, 172 lost halfway, 1
   distance from `live`, and `miss90` the 90th percentile. All three interpolate between neighbors.
 - A dead address is **gone** when no list and no message holds it.
 - A swap is **lost halfway** when the partner acted on it and the reply never arrived. It's
-  **answered** when the reply arrives, even if that's after the node gave the swap up.
+  **answered late** when the reply reaches a node that has begun a later round, even at that very
+  tick, and **answered** when it comes sooner. No reply is late with a `--delay` of 4 or less.
 
 An estimate rests on the last `--memory` rounds, so it trails a join by that long. It trails a
 failure or a split by up to `--max-age` rounds more, since the lost addresses are still passed on.
@@ -107,6 +108,8 @@ Of the simulated cluster, through any joins, failures, splits and losses:
 - A node that failed longer ago than the age limit is in no list, and a failed node never returns.
 - A message that arrives across a split, or for a dead node, changes no node and isn't answered.
   That every other message reaches its node is only tested.
+- A reply that reaches its node is counted as late if the node has begun a later round, and
+  otherwise as answered.
 - A new node is on its first introducer's side, and healing puts every node on one side.
 
 The true times are kept in fields that only proofs can see, so no node can use them and they cost
@@ -122,7 +125,7 @@ nothing. The proofs cover calls that return, and don't rule out a panic.
   NOTES.md has cases where they don't hold.
 - The report. On generated plans, each side's figures are compared with a plain recount of its
   nodes, lingering with a plain search, and the printed lines with a second run of the plan. Each
-  swap is counted as answered, lost or under way, at every tick.
+  swap is counted as answered, late, lost or under way, at every tick.
 - The reading of plans and options, and that a seed repeats its report.
 - That a stopped run has written its lines so far, and that past failures and a long memory don't
   slow a round down.

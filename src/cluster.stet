@@ -13,10 +13,12 @@ pub type Side = main | cut_off
 // `node` is none once it has failed. Its side still decides where its last messages can go.
 pub data Member { node: Node?, side: Side }
 
-// A swap is lost halfway if its partner has acted on the request and the reply never arrives.
+// A swap is lost halfway if its partner has acted on the request and the reply never arrives. It's
+// answered late if the reply reaches a node that has begun a later round, and so has given it up.
 pub data SwapCounts {
   started: Size = 0,
   answered: Size = 0,
+  answered_late: Size = 0,
   lost_outbound: Size = 0,
   lost_halfway: Size = 0,
 }
@@ -241,15 +243,24 @@ fn Cluster.deliver(edit self, message: Message) {
     identical(@members, old @members) and identical(@network, old @network)
   }
 
-  // A swap is answered just when its reply reaches a node that hasn't begun a later round.
-  spec is_in_time = message.kind == :reply
+  // A reply that reaches its node is late if that has begun a later round, and is else the answer.
+  spec is_reply_heard = message.kind == :reply
     and (old @members)[message.from].side == (old @members)[message.to].side
-    and (old @members)[message.to].node is some(asker)
-    and asker.round() <= message.round
-  claim @swaps.answered == old @swaps.answered + if is_in_time { 1 } else { 0 }
+    and (old @members)[message.to].node is not none
+  spec is_late = (old @members)[message.to].node is some(asker) and asker.round() > message.round
+  claim @swaps.answered == old @swaps.answered + if is_reply_heard and not is_late { 1 } else { 0 }
+  claim @swaps.answered_late
+    == old @swaps.answered_late + if is_reply_heard and is_late { 1 } else { 0 }
 
   if @is_same_side(message.from, message.to) and edit @members[message.to].node is some(recipient) {
-    if message.kind == :reply { @swaps.answered += 1 }
+    if message.kind == :reply {
+      if message.round < recipient.round() {
+        @swaps.answered_late += 1
+      } else {
+        @swaps.answered += 1
+      }
+    }
+
     if recipient.receive(message, edit @rng) is some(reply) { @send(reply) }
   } else {
     @swaps.count_lost(message.kind)

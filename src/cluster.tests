@@ -50,7 +50,8 @@ fn Cluster.expect_rules(self, now: Int, failed_at: Map<Address, Int>) {
 
   var in_flight = 0
   @network.each_in_flight(_ => { in_flight += 1 })
-  expect @swaps.started == @swaps.answered + @swaps.lost_outbound + @swaps.lost_halfway + in_flight
+  ended = @swaps.answered + @swaps.answered_late + @swaps.lost_outbound + @swaps.lost_halfway
+  expect @swaps.started == ended + in_flight
 }
 
 test "whatever happens, lists keep their rules and a dead node looks as old as it is" (
@@ -109,6 +110,7 @@ test "a swap is answered only if its reply arrives less than a round after its r
     }
 
     expect cluster.swaps.answered == times_taken.count(ticks => ticks < ticks_per_round)
+    expect cluster.swaps.answered_late == times_taken.count(ticks => ticks >= ticks_per_round)
   }
 }
 

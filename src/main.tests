@@ -38,7 +38,7 @@ test "nodes that can't reach each other, and then all fail" with scenarios {
         "Addresses of 4 nodes that failed at round 4: half gone after 0 rounds, "
           + "90% gone after 0 rounds, all gone after 0 rounds",
         // The first node has no introducer, so only three start a swap in each of four rounds.
-        "Swaps: 12 started, 0 answered, 12 lost outbound, 0 lost halfway, 0 under way",
+        "Swaps: 12 started, 0 answered, 0 answered late, 12 lost outbound, 0 lost halfway, 0 under way",
       ]
   })
 }

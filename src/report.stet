@@ -81,8 +81,9 @@ pub fn linger_line(outcome: Outcome) -> Text {
 }
 
 pub fn swaps_line(swaps: SwapCounts) -> Text {
-  under_way = swaps.started - swaps.answered - swaps.lost_outbound - swaps.lost_halfway
-  "Swaps: {swaps.started} started, {swaps.answered} answered, "
+  ended = swaps.answered + swaps.answered_late + swaps.lost_outbound + swaps.lost_halfway
+  under_way = swaps.started - ended
+  "Swaps: {swaps.started} started, {swaps.answered} answered, {swaps.answered_late} answered late, "
     + "{swaps.lost_outbound} lost outbound, {swaps.lost_halfway} lost halfway, {under_way} under way"
 }
 

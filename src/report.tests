@@ -38,8 +38,13 @@ test "addresses that are still about aren't reported as gone" {
     .ends_with("half gone after 5 rounds, 90% gone after 9 rounds, all gone after 10 rounds")
 }
 
-expect swaps_line(SwapCounts { started: 10, answered: 4, lost_outbound: 3, lost_halfway: 2 })
-  == "Swaps: 10 started, 4 answered, 3 lost outbound, 2 lost halfway, 1 under way"
+expect swaps_line(SwapCounts {
+  started: 15,
+  answered: 5,
+  answered_late: 4,
+  lost_outbound: 3,
+  lost_halfway: 2,
+}) == "Swaps: 15 started, 5 answered, 4 answered late, 3 lost outbound, 2 lost halfway, 1 under way"
 
 test "a node is shown with its own estimate and contacts, youngest first and aged in rounds" {
   settings = Settings {
