@@ -108,8 +108,9 @@ Of the simulated cluster, through any joins, failures, splits and losses:
 - A node that failed longer ago than the age limit is in no list, and a failed node never returns.
 - A message that arrives across a split, or for a dead node, changes no node and isn't answered.
   That every other message reaches its node is only tested.
-- A reply that reaches its node is counted as late if the node has begun a later round, and
-  otherwise as answered.
+- After every round, the swaps that were started equal those that were answered, answered late or
+  lost, plus the messages on their way. A reply that reaches its node is counted as late if the node
+  has begun a later round, and otherwise as answered. Which kind of loss a swap had is only tested.
 - A new node is on its first introducer's side, and healing puts every node on one side.
 
 The true times are kept in fields that only proofs can see, so no node can use them and they cost
@@ -124,8 +125,8 @@ nothing. The proofs cover calls that return, and don't rule out a panic.
   close, and that both recover from failures and splits. These are tested on fixed seeds, and
   NOTES.md has cases where they don't hold.
 - The report. On generated plans, each side's figures are compared with a plain recount of its
-  nodes, lingering with a plain search, and the printed lines with a second run of the plan. Each
-  swap is counted as answered, late, lost or under way, at every tick.
+  nodes, lingering with a plain search, and the printed lines with a second run of the plan. Late
+  replies are compared with a timing of each swap by the true clock.
 - The reading of plans and options, and that a seed repeats its report.
 - That a stopped run has written its lines so far, and that past failures and a long memory don't
   slow a round down.

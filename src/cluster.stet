@@ -79,6 +79,14 @@ pub type Cluster {
   claim every address: Address {
     @cut_off.has(address) == (address < @members.size and @members[address].side == :cut_off)
   }
+  // Each swap is counted exactly once: it has one outcome, or one message on its way.
+  claim every pub method { @uncounted_swaps() == old @uncounted_swaps() }
+
+// This is 0, except during a tick, for the swaps whose messages are about to be sent or delivered.
+spec fn Cluster.uncounted_swaps(self) -> Int {
+  ended = @swaps.answered + @swaps.answered_late + @swaps.lost_outbound + @swaps.lost_halfway
+  @swaps.started - ended - @network.in_flight()
+}
 
 // Says that a node hadn't failed before this tick.
 spec fn was_live(address: Address, tick: Int, failed_at: FailureTicks) -> Bool {
@@ -99,6 +107,8 @@ spec fn is_truthful(message: Message, sent_at: Int, failed_at: FailureTicks) -> 
 }
 
 pub fn Cluster.new(settings: Settings, seed: Int) -> Cluster {
+  claim result.uncounted_swaps() == 0
+
   Cluster {
     settings,
     members: [],
@@ -200,6 +210,7 @@ pub fn Cluster.run_round(edit self) {
 
 fn Cluster.tick(edit self) {
   claim @network.now == old @network.now + 1
+  claim @uncounted_swaps() == old @uncounted_swaps()
 
   arriving = @network.tick(edit @rng)
   var requests = List<Message>()
@@ -222,12 +233,23 @@ fn Cluster.tick(edit self) {
   }
 
   @swaps.started += requests.size
-  for request in take requests { @send(request) }
-  for message in arriving { @deliver(message) }
+  spec before_sending = @uncounted_swaps()
+  for at, request in take requests {
+    invariant @uncounted_swaps() == before_sending - at
+
+    @send(request)
+  }
+
+  for at, message in arriving {
+    invariant @uncounted_swaps() == old @uncounted_swaps() + arriving.size - at
+
+    @deliver(message)
+  }
 }
 
 fn Cluster.send(edit self, take message: Message) {
   proved require is_truthful(message, @network.now, @failed_at)
+  claim @uncounted_swaps() == old @uncounted_swaps() - 1
 
   kind = message.kind
   if not @network.send(message, edit @rng) { @swaps.count_lost(kind) }
@@ -236,6 +258,7 @@ fn Cluster.send(edit self, take message: Message) {
 fn Cluster.deliver(edit self, message: Message) {
   proved require 0 <= @network.now - message.sent_at <= @settings.max_delay_ticks
   proved require is_truthful(message, message.sent_at, @failed_at)
+  claim @uncounted_swaps() == old @uncounted_swaps() - 1
 
   // A message of either kind that meets a split or a dead node changes no node, and isn't answered.
   claim if (old @members)[message.from].side != (old @members)[message.to].side

@@ -23,9 +23,12 @@ pub spec fn Network.holds(self, message: Message) -> Bool {
   any _, messages in @by_due_tick { messages.has(message) }
 }
 
+pub spec fn Network.in_flight(self) -> Int { @by_due_tick.values().sum(messages => messages.size) }
+
 pub fn Network.new(max_delay_ticks: Positive) -> Network {
   claim result.max_delay_ticks == max_delay_ticks and result.now == 0
   claim every message: Message { not result.holds(message) }
+  claim result.in_flight() == 0
 
   Network { max_delay_ticks, loss: 0, now: 0, by_due_tick: Map() }
 }
@@ -39,6 +42,7 @@ pub fn Network.send(edit self, take message: Message, edit rng: random.Rng) -> B
         or result and held == Message { ..old message, sent_at: proof_only(@now) })
   }
 
+  claim @in_flight() == old @in_flight() + if result { 1 } else { 0 }
   claim if @loss == 0 { result }
 
   message.sent_at = proof_only(@now)
@@ -59,6 +63,8 @@ pub fn Network.tick(edit self, edit rng: random.Rng) -> List<Message> {
   claim every message: Message {
     (old self).holds(message) == (@holds(message) or result.has(message))
   }
+
+  claim @in_flight() + result.size == old @in_flight()
 
   @now += 1
   var arriving = @by_due_tick.swap_remove(@now) else return []
