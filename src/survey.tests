@@ -71,6 +71,41 @@ test "evenness and estimates recover from a mass failure, a split and its healin
   expect_healthy(of_side(whole, :main), 120)
 }
 
+type Survivors = Int where 2 <= it <= 16
+type Break = outage | split
+type BreakRounds = Int where 1 <= it <= 40
+
+test "a break of any kind and length leaves no lasting island, though most introducers are dead" (
+  seed: u32,
+  survivors: Survivors,
+  kind: Break,
+  rounds: BreakRounds,
+) {
+  var whole = Cluster(settings, seed)
+  whole.join(4 * survivors)
+  run(edit whole, 15)
+  _ = whole.fail_nodes(75)
+  run(edit whole, 30)
+  before = of_side(whole, :main).islands
+
+  match kind {
+    :outage => whole.set_loss(100)
+    :split => { _ = whole.split(50) }
+  }
+
+  run(edit whole, rounds)
+  whole.set_loss(0)
+  whole.heal()
+
+  // A check-in may go to a dead node, so a small island can need many of them.
+  for _ in 0..50 {
+    run(edit whole, 20)
+    if of_side(whole, :main).islands <= before { break }
+  }
+
+  expect of_side(whole, :main).islands <= before
+}
+
 // The rest of this file recounts a running cluster in the plainest way. It shares no code with the
 // survey, and must stay so.
 fn known_to(whole: Cluster, holder: Address) -> List<Address> {
