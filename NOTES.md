@@ -1,12 +1,6 @@
 # Notes
 
 ## Open questions about the spec
-- **Should the sides find each other when a split ends?** The spec doesn't say, and by then each
-  side may have retired every address of the other. Here they do only if some node has a live
-  introducer on the other side, and dead introducers aren't replaced. So after a mass failure, a
-  split or an outage can last for good. This ends with 30 islands:
-  `join:1000 run:40 fail:50% run:60 loss:100% run:25 loss:0% run:500`. The alternative is for nodes
-  to take new introducers from those that they hear from.
 - **Should repeats count when they aren't chance?** Here they do, so a node can give an estimate
   that's far too low. One whose first ten rounds pass in silence has no warm-up left:
   `loss:100% join:10000 run:10 loss:0% run:10` gives a median of 56. The warm-up could start at its
@@ -21,14 +15,22 @@
 5. A dead node's address doesn't stay in anyone's list past the age limit.
 6. The same command gives the same report, and the report says what really happened.
 7. Every swap is counted exactly once, and as answered only if its reply came in time.
+8. A node never remembers more than three former contacts, nor itself, and remembering one never
+   gets it listed or passed on.
 
 ## Other rules
 - A round is 10 ticks. Nodes start their rounds at different ticks, and share no clock.
 - A new node is given up to three random live nodes as introducers. It keeps them for good, apart
   from its list, so they're never passed on and don't count as lingering.
-- A node checks in with a random introducer in each of its first nine rounds until it hears from
-  one, once in every 20 rounds, and whenever its list is empty.
-- A survivor whose contacts and introducers have all failed stays alone until someone calls it.
+- A node's former contacts are the last three different nodes, other than its introducers, that it
+  took off its list for staying silent in a swap. One that's retired again becomes the latest. Only
+  a later one pushes one out, and hearing from it doesn't. They too are kept apart from the list, so
+  being one never gets an address sighted, shown, counted in a row or counted as lingering.
+- A silent partner isn't taken off the list if it wasn't on it, or if it has passed the age limit by
+  the tick that ends its swap. So it doesn't become a former contact, or the latest.
+- To check in, a node swaps with one that's drawn evenly from its introducers and former contacts
+  together. It does so in each of its first nine rounds until it hears from any of them, once in
+  every 20 rounds, and whenever its list is empty. The first node has only former contacts to ask.
 - A node that joins during a split is on its first introducer's side.
 - A message is dropped if its two nodes are on different sides when it would arrive.
 - A swap is given up when the next round begins. A reply that comes later only fills free places, so

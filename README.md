@@ -4,6 +4,10 @@ A peer sampling service, and a simulator that drives it. Each node keeps a short
 Once a round it swaps a few of them with its oldest contact, and retires that contact if no answer
 comes. It estimates the cluster's size from how often the addresses that it's passed repeat.
 
+To find its way back after an outage or a split, a node now and then checks in with one of the
+introducers that it joined through, or one of its *former contacts*, the last three that it retired
+for silence. A survivor that remembers only dead nodes, and that nobody calls, stays alone.
+
 ## Running it
 
     stet build -o tmp/shuffle
@@ -85,8 +89,11 @@ Of one node, whatever messages it gets:
   there, the receiver adds the longest that the trip can take, and each tick adds one. An address
   that a node holds only gets younger by a message from its owner.
 - If it knows anyone it starts a swap in each round, with its oldest contact unless a check-in is
-  due. When one is due, or it knows nobody, it asks an introducer if it has any. When a check-in is
-  due is only tested.
+  due. When one is due, or it knows nobody, it asks an introducer or a former contact if it has
+  any. When a check-in is due is only tested.
+- Its former contacts are the last three different nodes, other than its introducers, that it took
+  off its list for silence, and never include itself. Remembering one never gets it listed, passed
+  on or sighted.
 - As time passes it loses just the contacts that pass the age limit, and a partner that's still
   silent when the round ends. Any message from the partner, even a request, ends that silence.
 - In a swap it gives up only its partner and the contacts that it sent. A reply that's late or

@@ -7,9 +7,14 @@ import ./sightings { Estimate, Sighting, Sightings }
 // A node starts one swap in each round.
 pub const ticks_per_round = 10
 
-// Once in this many rounds, a node swaps with an introducer in place of its oldest contact. Nothing
-// else would bring two sides together once they had retired each other's addresses.
+// Once in this many rounds, a node swaps with an introducer or a former contact in place of its
+// oldest contact. Nothing else would bring two sides together once they had retired each other's
+// addresses.
 pub const check_in_rounds = 20
+
+// A contact that fell silent may only be out of reach, and by the time that it's back the node's
+// introducers may all have failed. So a node remembers the last few.
+const max_former_contacts = 3
 
 // While lists fill up they hold copies of their neighbors', and those would pass for the repeats of
 // a tiny cluster. So a new node waits this long before it counts sightings.
@@ -44,7 +49,8 @@ pub type Node {
   pub readonly settings: Settings,
   pub readonly list: ContactList,
   pub readonly introducers: List<Address>,
-  is_introduced: Bool,  // whether any of them has been heard from
+  former_contacts: List<Address>,  // those retired for silence, with the latest last
+  is_introduced: Bool,             // whether an introducer or a former contact has been heard from
   sightings: Sightings,
   ticks: Size,
   pending: Swap?,
@@ -53,6 +59,8 @@ pub type Node {
   claim @list.max_age == @settings.max_age_rounds * ticks_per_round
   claim every sighting in @sightings.seen.items() { sighting.address != @list.owner }
   claim every sighting in @sightings.seen.items() { sighting.round <= @ticks / ticks_per_round }
+  claim @former_contacts.size <= 3 and @former_contacts.all_distinct(address => address)
+  claim every former in @former_contacts { former != @list.owner and not @introducers.has(former) }
   claim every method {
     @list.owner == old @list.owner
       and @settings == old @settings
@@ -95,11 +103,13 @@ pub fn Node.new(address: Address, settings: Settings, introducers: [Address], ph
   require phase < ticks_per_round
   claim result.list.owner == address and result.list.contacts.is_empty()
   claim result.settings == settings and result.sightings.seen.is_empty()
+  claim result.former_contacts.is_empty()
 
   Node {
     settings,
     list: ContactList(address, settings.list_limit, settings.max_age_rounds * ticks_per_round),
     introducers: introducers.filter(introducer => introducer != address),
+    former_contacts: [],
     is_introduced: false,
     sightings: Sightings(),
     ticks: phase,
@@ -136,9 +146,12 @@ fn Node.is_check_in_due(self) -> Bool {
   (@round() + @list.owner) % check_in_rounds == 0
 }
 
+// Returns the nodes that it can check in with.
+fn Node.fallbacks(self) -> List<Address> { @introducers + @former_contacts }
+
 fn Node.choose_partner(self, edit rng: random.Rng) -> Address? {
-  if @is_check_in_due() { return rng.choice(@introducers) else @list.oldest() }
-  @list.oldest() else rng.choice(@introducers)
+  if @is_check_in_due() { return rng.choice(@fallbacks()) else @list.oldest() }
+  @list.oldest() else rng.choice(@fallbacks())
 }
 
 // Lets one tick pass, and returns a request if a new round begins.
@@ -153,17 +166,19 @@ pub fn Node.tick(edit self, edit rng: random.Rng) -> Message? {
   // A node that knows anyone starts a swap in each round. Unless it's checking in, no contact is
   // older than its partner.
   claim if @ticks % ticks_per_round == 0 and not @list.contacts.is_empty() { result is not none }
-  claim if result is some(request) and (@introducers.is_empty() or not @is_check_in_due()) {
+  claim if result is some(request)
+      and ((@introducers + @former_contacts).is_empty() or not @is_check_in_due()) {
     every contact in @list.contacts {
       any partner in @list.contacts { partner.address == request.to and partner.age >= contact.age }
     }
   }
 
-  // If it has introducers, it asks one when it's checking in or knows nobody, and else a contact.
-  claim if @ticks % ticks_per_round == 0 and not @introducers.is_empty() {
+  // If it has introducers or former contacts, it asks one when it's checking in or knows nobody,
+  // and else a contact.
+  claim if @ticks % ticks_per_round == 0 and not (@introducers + @former_contacts).is_empty() {
     result is some(request)
       and if @is_check_in_due() or @list.contacts.is_empty() {
-        @introducers.has(request.to)
+        (@introducers + @former_contacts).has(request.to)
       } else {
         @list.has(request.to)
       }
@@ -178,6 +193,19 @@ pub fn Node.tick(edit self, edit rng: random.Rng) -> Message? {
 
   claim every before in old @list.contacts {
     @list.has(before.address) == (before.age < @list.max_age and retired != before.address)
+  }
+
+  // A contact that leaves for its silence alone becomes the latest former contact, unless it's an
+  // introducer. Nothing else changes them.
+  claim if retired is some(partner)
+      and not @introducers.has(partner)
+      and (old @list.contacts).any(
+        before => before.address == partner and before.age < @list.max_age
+      ) {
+    @former_contacts
+      == (old @former_contacts).filter(former => former != partner).last_items(2) + [partner]
+  } else {
+    @former_contacts == old @former_contacts
   }
 
   // A swap lasts for one round.
@@ -207,9 +235,20 @@ pub fn Node.tick(edit self, edit rng: random.Rng) -> Message? {
   if @ticks % ticks_per_round != 0 { return none }
 
   @sightings.forget_before(@round() - @settings.memory_rounds)
-  if @pending.take() is some(swap) and swap.is_partner_silent { @list.remove(swap.partner) }
+  if @pending.take() is some(swap) and swap.is_partner_silent { @retire(swap.partner) }
 
   @start_swap(edit rng)
+}
+
+// Takes a silent partner off the list, and remembers it. One that isn't on the list, as after most
+// check-ins, is neither remembered nor made the latest.
+fn Node.retire(edit self, partner: Address) {
+  if not @list.has(partner) { return }
+  @list.remove(partner)
+  if @introducers.has(partner) { return }
+
+  others = @former_contacts.filter(former => former != partner)
+  @former_contacts = others.last_items(max_former_contacts - 1) + [partner]
 }
 
 // Nothing leaves the list until the reply replaces it, so a swap that's lost costs only the
@@ -277,6 +316,11 @@ pub fn Node.receive(edit self, message: Message, edit rng: random.Rng) -> Messag
   spec silent = silent_partner(old @pending)
   claim silent_partner(@pending) == if silent == message.from { none } else { silent }
 
+  // Hearing from an introducer or a former contact ends the early check-ins, and forgets neither.
+  claim @is_introduced
+    == (old @is_introduced or (@introducers + @former_contacts).has(message.from))
+  claim @former_contacts == old @former_contacts
+
   // Once it has warmed up, it sights each address that's passed to it, unless that's its own or
   // arrives past the age limit.
   claim @sightings.seen.items()
@@ -301,7 +345,7 @@ pub fn Node.receive(edit self, message: Message, edit rng: random.Rng) -> Messag
   passed = after_transit(message.contacts, @settings.max_delay_ticks, @list.max_age)
 
   @record_sightings(passed)
-  if @introducers.has(message.from) { @is_introduced = true }
+  if @introducers.has(message.from) or @former_contacts.has(message.from) { @is_introduced = true }
   if edit @pending is some(swap) and swap.partner == message.from { swap.is_partner_silent = false }
 
   // Hearing from a node directly is the only thing that renews its address.

@@ -60,6 +60,7 @@ test "a request is answered from the list as it was, and replaces what's given" 
 
 test "a lost swap costs only the partner, and its late reply replaces nothing" (seed: u32) {
   var rng = random.new(seed), node = full_node(edit rng)
+  node.is_introduced = true  // Or else it would check in with the partner that it had retired.
   lost = node.next_request(edit rng) else panic("no request")
   expect node.next_request(edit rng)?.to == 3
   expect node.known() == [1, 3]
@@ -109,7 +110,8 @@ test "a node asks its introducer until it answers, at each check-in, and when it
       _ = node.receive(message(each(Kind.all), 9, [], 3), edit rng)
     }
 
-    if round != 30 { _ = node.receive(message(:reply, 1, []), edit rng) }
+    _ = node.receive(message(:reply, 1, []), edit rng)
+    if round == 30 { node.list.remove(1) }
     if node.next_request(edit rng)?.to == 9 { asked_in.push(round) }
   }
 
@@ -243,4 +245,78 @@ test "a node that's checking in, or knows nobody, asks each of its introducers a
   for introducer in 7..=9 {
     expect asked.size / 4 < asked.count(address => address == introducer) < asked.size * 5 / 12
   }
+}
+
+// Lets a swap with a listed partner end in silence, and leaves no other swap waiting.
+fn Node.lose_contact(edit self, partner: Address, edit rng: random.Rng) {
+  _ = @receive(message(:reply, partner, []), edit rng)
+  @pending = Swap { partner, round: @round(), given: [] }
+  _ = @next_request(edit rng)
+  @pending = none
+}
+
+test "a node remembers the last three that it retired for silence, other than introducers" {
+  var rng = random.new(0), node = Node(0, small, [9], 0)
+  steps: List<(Address, List<Address>)> = [
+    (1, [1]),
+    (9, [1]),
+    (2, [1, 2]),
+    (3, [1, 2, 3]),
+    (2, [1, 3, 2]),
+    (2, [1, 3, 2]),
+    (4, [3, 2, 4]),
+    (3, [2, 4, 3]),
+  ]
+  for (partner, remembered) in steps {
+    node.lose_contact(partner, edit rng)
+    expect node.former_contacts == remembered and node.known().is_empty()
+  }
+
+  // Check-ins that get no answer take nobody off the list, and an answer forgets nobody.
+  for _ in 0..30 {
+    expect node.next_request(edit rng) is some(request) and request.contacts.is_empty()
+    expect node.former_contacts == [2, 4, 3] and node.known().is_empty()
+  }
+
+  _ = node.receive(message(each(Kind.all), 2, []), edit rng)
+  expect node.former_contacts == [2, 4, 3] and node.known() == [2]
+}
+
+test "a silent partner that passes the age limit first isn't a former contact" {
+  // At an age of 77 it reaches the limit of 100 just as its swap is given up.
+  age: Size = each(77, 78)
+  var rng = random.new(0), node = Node(0, small, [], 0)
+  _ = node.receive(message(:reply, 1, [contact(2, age)]), edit rng)
+  expect node.next_request(edit rng)?.to == 2
+  _ = node.next_request(edit rng)
+  expect node.known() == [1]
+  expect node.former_contacts.has(2) == (age == 77)
+}
+
+test "a node draws evenly from its introducers, if it has any, and its former contacts" {
+  introducers: List<Address> = if each(true, false) { [8, 9] } else { [] }
+  is_alone = each(true, false)
+  var rng = random.new(0), node = Node(0, small, introducers, 0), asked = List<Address?>()
+  for partner in 2..=4 { node.lose_contact(partner, edit rng) }
+  for round in 4..=20_000 {
+    if not is_alone { _ = node.receive(message(:reply, 1, []), edit rng) }
+    request = node.next_request(edit rng)
+    if is_alone or round % 20 == 0 { asked.push(request?.to) }
+  }
+
+  known = introducers + [2, 3, 4]
+  expect asked.all(address => address is some(one) and known.has(one))
+  for one in known {
+    expect 80 < asked.count(address => address == one) * known.size * 100 / asked.size < 120
+  }
+}
+
+test "hearing from a former contact ends the early check-ins" {
+  var rng = random.new(0), node = full_node(edit rng)
+  expect node.next_request(edit rng)?.to == 2
+  for _ in 0..3 { expect node.next_request(edit rng)?.to == 2 }
+  expect node.known() == [1, 3]
+
+  _ = node.receive(message(each(Kind.all), 2, []), edit rng)
+  expect node.next_request(edit rng)?.to == 3
 }
