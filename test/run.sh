@@ -31,6 +31,12 @@ grep -q '^Addresses of 500 nodes that failed at round 50: .* all gone after' out
 expect_row 20 all 'have + 0 < 1'
 expect_row 50 all 'live == 30000 && islands == 1 && least > 0 && have + 0 < 1'
 
+# Nor does a silence at the start use up the wait that keeps those early repeats out.
+for seed in 1 2 3; do
+  "$PROGRAM" --seed $seed loss:100% join:10000 run:10 loss:0% run:8 > out
+  expect_row 18 all 'have == "0%"'
+done
+
 # Newcomers don't form islands just because their first requests are lost.
 "$PROGRAM" loss:20% join:2000 run:10 > out
 expect_row 10 all 'islands == 1'
