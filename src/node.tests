@@ -320,3 +320,32 @@ test "hearing from a former contact ends the early check-ins" {
   _ = node.receive(message(each(Kind.all), 2, []), edit rng)
   expect node.next_request(edit rng)?.to == 3
 }
+
+type Rounds = Int where 1 <= it <= 14
+type Spell = silent(Rounds) | called(Rounds)
+type Spells = List<Spell> where it.size <= 8
+
+test "a node sights all that it's passed, except in the nine rounds from each empty list" (
+  seed: u32,
+  memory_rounds: Rounds,
+  spells: Spells,
+) {
+  var rng = random.new(seed), node = Node(0, Settings { ..small, memory_rounds }, [9], 0)
+  var round = 0, last_empty = 1, sighted = List<Sighting>()
+  for spell in spells + [:called(12)] {
+    :silent(rounds) | :called(rounds) = spell
+    for _ in 0..rounds {
+      _ = node.next_request(edit rng)
+      round += 1
+      if node.known().is_empty() { last_empty = round }
+      if spell is :called(_) {
+        address = rng.between(2, 5)
+        _ = node.receive(message(:request, 1, [contact(address, 0)]), edit rng)
+        if round > last_empty + 8 { sighted.push(Sighting { address, round }) }
+      }
+
+      sighted.retain(sighting => sighting.round >= round - memory_rounds)
+      expect node.sightings.seen.map(sighting => sighting) == sighted
+    }
+  }
+}
