@@ -1,10 +1,7 @@
 # Notes
 
 ## Open questions about the spec
-- **Should repeats count when they aren't chance?** Here they do, so a node can give an estimate
-  that's far too low. One whose first ten rounds pass in silence has no warm-up left:
-  `loss:100% join:10000 run:10 loss:0% run:10` gives a median of 56. The warm-up could start at its
-  first answer instead.
+None.
 
 ## Rules that must always hold
 1. My contact list never exceeds its limit, and never holds me or anyone twice.
@@ -17,6 +14,7 @@
 7. Every swap is counted exactly once, and as answered only if its reply came in time.
 8. A node never remembers more than three former contacts, nor itself, and remembering one never
    gets it listed or passed on.
+9. A node counts no sighting in a round that it began with an empty list, or in the eight after it.
 
 ## Other rules
 - A round is 10 ticks. Nodes start their rounds at different ticks, and share no clock.
@@ -29,8 +27,12 @@
 - A silent partner isn't taken off the list if it wasn't on it, or if it has passed the age limit by
   the tick that ends its swap. So it doesn't become a former contact, or the latest.
 - To check in, a node swaps with one that's drawn evenly from its introducers and former contacts
-  together. It does so in each of its first nine rounds until it hears from any of them, once in
-  every 20 rounds, and whenever its list is empty. The first node has only former contacts to ask.
+  together. It does so in each of its first nine rounds until it hears from any of them, and once in
+  every 20 rounds. The first node has only former contacts to ask.
+- A node starts over whenever it begins a round with an empty list, judged after it has retired that
+  round's stale and silent contacts. That round counts as its first again for the early check-ins
+  and for sightings. It keeps its earlier sightings, and its check-in of every 20 rounds stays where
+  it was.
 - A node that joins during a split is on its first introducer's side.
 - A message is dropped if its two nodes are on different sides when it would arrive.
 - A swap is given up when the next round begins. A reply that comes later only fills free places, so

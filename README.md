@@ -6,7 +6,9 @@ comes. It estimates the cluster's size from how often the addresses that it's pa
 
 To find its way back after an outage or a split, a node now and then checks in with one of the
 introducers that it joined through, or one of its *former contacts*, the last three that it retired
-for silence. A survivor that remembers only dead nodes, and that nobody calls, stays alone.
+for silence. A survivor that remembers only dead nodes, and that nobody calls, stays alone. A node
+that begins a round with an empty list *starts over*: like a new one, it counts no sightings for
+nine rounds, while its list fills up.
 
 ## Running it
 
@@ -100,6 +102,7 @@ Of one node, whatever messages it gets:
   repeated isn't taken for the answer to another swap.
 - No message makes its list shorter, and a late or repeated reply costs it no contact. Both need a
   delay within the age limit, and the command refuses any other.
+- It counts no sighting in a round that it began with an empty list, or in the eight after it.
 - It records and forgets exactly the sightings that NOTES.md describes, and says that it has no
   estimate exactly when those have too few repeats.
 - Its estimate is one for itself, plus its pairs of sightings divided by the pairs that match, to the

@@ -17,8 +17,8 @@ pub const check_in_rounds = 20
 const max_former_contacts = 3
 
 // While lists fill up they hold copies of their neighbors', and those would pass for the repeats of
-// a tiny cluster. So a new node waits this long before it counts sightings.
-pub const warm_up_rounds = 10
+// a tiny cluster. So a node that's new, or has started over, counts no sightings for this long.
+pub const warm_up_rounds = 9
 
 pub data Settings {
   list_limit: Positive,
@@ -50,7 +50,8 @@ pub type Node {
   pub readonly list: ContactList,
   pub readonly introducers: List<Address>,
   former_contacts: List<Address>,  // those retired for silence, with the latest last
-  is_introduced: Bool,             // whether an introducer or a former contact has been heard from
+  first_round: Size,  // 1, or the last round that began with an empty list
+  is_introduced: Bool,  // whether it has heard from an introducer or former contact since
   sightings: Sightings,
   ticks: Size,
   pending: Swap?,
@@ -59,6 +60,10 @@ pub type Node {
   claim @list.max_age == @settings.max_age_rounds * ticks_per_round
   claim every sighting in @sightings.seen.items() { sighting.address != @list.owner }
   claim every sighting in @sightings.seen.items() { sighting.round <= @ticks / ticks_per_round }
+  // It has no sighting from the round in which it started over, or from the eight after it.
+  claim every sighting in @sightings.seen.items() {
+    sighting.round < @first_round or sighting.round > @first_round + 8
+  }
   claim @former_contacts.size <= 3 and @former_contacts.all_distinct(address => address)
   claim every former in @former_contacts { former != @list.owner and not @introducers.has(former) }
   claim every method {
@@ -93,8 +98,13 @@ spec fn silent_partner(pending: Swap?) -> Address? {
   if pending is some(swap) and swap.is_partner_silent { swap.partner } else { none }
 }
 
-spec fn sightings_in(passed: [Address], owner: Address, round: Int) -> [Sighting] {
-  if round < warm_up_rounds { return [] }
+spec fn sightings_in(
+  passed: [Address],
+  owner: Address,
+  round: Int,
+  first_round: Int,
+) -> [Sighting] {
+  if round <= first_round + 8 { return [] }
   passed.filter(address => address != owner).map(address => Sighting { address, round })
 }
 
@@ -103,13 +113,14 @@ pub fn Node.new(address: Address, settings: Settings, introducers: [Address], ph
   require phase < ticks_per_round
   claim result.list.owner == address and result.list.contacts.is_empty()
   claim result.settings == settings and result.sightings.seen.is_empty()
-  claim result.former_contacts.is_empty()
+  claim result.former_contacts.is_empty() and result.first_round == 1 and not result.is_introduced
 
   Node {
     settings,
     list: ContactList(address, settings.list_limit, settings.max_age_rounds * ticks_per_round),
     introducers: introducers.filter(introducer => introducer != address),
     former_contacts: [],
+    first_round: 1,
     is_introduced: false,
     sightings: Sightings(),
     ticks: phase,
@@ -137,21 +148,24 @@ pub fn Node.round(self) -> Int {
   @ticks / ticks_per_round
 }
 
+fn Node.is_warming_up(self) -> Bool { @round() < @first_round + warm_up_rounds }
+
 fn Node.is_check_in_due(self) -> Bool {
-  // A new node that settled for whoever called it first might be on an island of newcomers. But it
-  // can't insist for ever, since its introducers may have failed.
-  if not @is_introduced and @round() < warm_up_rounds { return true }
+  // A node that settled for whoever called it first might be on an island of others that started
+  // with it. But it can't insist for ever, since those that it asks may have failed.
+  if not @is_introduced and @is_warming_up() { return true }
 
   // Adding the address keeps nodes that joined together from checking in together.
   (@round() + @list.owner) % check_in_rounds == 0
 }
 
-// Returns the nodes that it can check in with.
-fn Node.fallbacks(self) -> List<Address> { @introducers + @former_contacts }
-
+// A node that knows nobody has just started over, so its check-in is due.
 fn Node.choose_partner(self, edit rng: random.Rng) -> Address? {
-  if @is_check_in_due() { return rng.choice(@fallbacks()) else @list.oldest() }
-  @list.oldest() else rng.choice(@fallbacks())
+  if @is_check_in_due() {
+    return rng.choice(@introducers + @former_contacts) else @list.oldest()
+  }
+
+  @list.oldest()
 }
 
 // Lets one tick pass, and returns a request if a new round begins.
@@ -208,6 +222,13 @@ pub fn Node.tick(edit self, edit rng: random.Rng) -> Message? {
     @former_contacts == old @former_contacts
   }
 
+  // It starts over just when a round begins with nobody left on its list.
+  claim if @ticks % ticks_per_round == 0 and @list.contacts.is_empty() {
+    @first_round == @ticks / ticks_per_round and not @is_introduced
+  } else {
+    @first_round == old @first_round and @is_introduced == old @is_introduced
+  }
+
   // A swap lasts for one round.
   claim @ticks == old @ticks + 1
   claim if @ticks % ticks_per_round != 0 { result is none and @pending == old @pending }
@@ -237,6 +258,12 @@ pub fn Node.tick(edit self, edit rng: random.Rng) -> Message? {
   @sightings.forget_before(@round() - @settings.memory_rounds)
   if @pending.take() is some(swap) and swap.is_partner_silent { @retire(swap.partner) }
 
+  // With nobody left on its list, it starts over as if it were new.
+  if @list.contacts.is_empty() {
+    @first_round = @round()
+    @is_introduced = false
+  }
+
   @start_swap(edit rng)
 }
 
@@ -264,8 +291,8 @@ fn Node.start_swap(edit self, edit rng: random.Rng) -> Message? {
 
 // Takes in a message, and returns the reply if it's a request.
 pub fn Node.receive(edit self, message: Message, edit rng: random.Rng) -> Message? {
-  // No message can make the node skip a round, or put one off.
-  claim @ticks == old @ticks
+  // No message can make the node skip a round, put one off or shorten its warm-up.
+  claim @ticks == old @ticks and @first_round == old @first_round
 
   // A contact is unchanged, or is the sender, or was passed and has been charged for the trip.
   claim every contact in @list.contacts {
@@ -330,6 +357,7 @@ pub fn Node.receive(edit self, message: Message, edit rng: random.Rng) -> Messag
         .map(contact => contact.address),
       @list.owner,
       @round(),
+      @first_round,
     )
 
   // Each request is answered, with contacts at the age that they had here.
@@ -394,10 +422,10 @@ pub fn Node.receive(edit self, message: Message, edit rng: random.Rng) -> Messag
 fn Node.record_sightings(edit self, passed: [Contact]) {
   claim @sightings.seen.items()
     == old @sightings.seen.items()
-      + sightings_in(passed.map(contact => contact.address), @list.owner, @round())
+      + sightings_in(passed.map(contact => contact.address), @list.owner, @round(), @first_round)
   claim identical(self, Node { ..old self, sightings: @sightings })
 
-  if @round() < warm_up_rounds { return }
+  if @is_warming_up() { return }
   for contact in passed {
     if contact.address != @list.owner { @sightings.record(contact.address, @round()) }
   }

@@ -116,7 +116,8 @@ test "a node asks its introducer until it answers, at each check-in, and when it
   }
 
   // In round 4 the introducer has just answered, and is asked as the oldest contact.
-  expect asked_in == [1, 2, 3, 4, 20, 30, 40]
+  // In round 30 it starts over, and this time gets no answer.
+  expect asked_in == [1, 2, 3, 4, 20, 30, 31, 32, 33, 34, 35, 36, 37, 38, 40]
 }
 
 test "a new node gives up on an introducer that never answers" {
@@ -129,7 +130,7 @@ test "a new node gives up on an introducer that never answers" {
 
 test "a node has an estimate only once it has warmed up, and while it remembers enough repeats" {
   var rng = random.new(0), node = Node(0, small, [], 0)
-  for _ in 0..warm_up_rounds {
+  for _ in 0..=warm_up_rounds {
     _ = node.receive(message(:reply, 1, [contact(2, 0)]), edit rng)
     _ = node.receive(message(:reply, 1, [contact(2, 0)]), edit rng)
     expect node.estimate() == :not_yet(0)
@@ -220,7 +221,11 @@ test "nodes that joined together each check in once in 20 rounds, and at differe
 
 test "an address that passes the age limit on its way is no sighting, but one that doesn't fit is" {
   var rng = random.new(0), node = Node(0, small, [], 0)
-  for _ in 0..warm_up_rounds { _ = node.next_request(edit rng) }
+  for _ in 0..=warm_up_rounds {
+    _ = node.receive(message(:reply, 1, []), edit rng)
+    _ = node.next_request(edit rng)
+  }
+
   passed: List<Contact> = [
     contact(2, 98),
     contact(3, 97),
@@ -319,6 +324,40 @@ test "hearing from a former contact ends the early check-ins" {
 
   _ = node.receive(message(each(Kind.all), 2, []), edit rng)
   expect node.next_request(edit rng)?.to == 3
+}
+
+test "a node that starts over checks in until it hears from an introducer or a former contact" {
+  var rng = random.new(0), node = Node(0, small, [9], 0)
+  for _ in 1..=24 {
+    _ = node.receive(message(:reply, 9, []), edit rng)
+    _ = node.next_request(edit rng)
+  }
+
+  // Its last contact is retired as round 25 begins. Then node 1 calls, but that isn't enough.
+  node.list.remove(9)
+  node.lose_contact(2, edit rng)
+  heard: Address = each(2, 9)
+  for round in 26..=33 {
+    if round == 29 { _ = node.receive(message(:request, heard, []), edit rng) }
+    _ = node.receive(message(:reply, 1, []), edit rng)
+    node.list.remove(heard)  // So only a check-in can go to it.
+    expect (node.next_request(edit rng)?.to == 1) == (round >= 29)
+  }
+}
+
+test "a node starts over if its last contact passes the age limit just as the round begins" {
+  age: Size = each(90, 91)
+  var rng = random.new(0), node = Node(0, small, [], 0)
+  for _ in 0..12 {
+    _ = node.receive(message(:reply, 1, []), edit rng)
+    _ = node.next_request(edit rng)
+  }
+
+  node.list.remove(1)
+  node.list.merge([contact(2, age)], [])
+  _ = node.next_request(edit rng)
+  _ = node.receive(message(:request, 1, [contact(3, 0)]), edit rng)
+  expect node.sightings.addresses().is_empty() == (age == 91)
 }
 
 type Rounds = Int where 1 <= it <= 14
