@@ -107,3 +107,66 @@ test "an address is gone as soon as a second failure takes its last holder" with
     expect lines.count(line => line == gone_at_once) == 2
   })
 }
+
+test "a pair finds each other after an outage" with scenarios {
+  with_tool(() => {
+    expect report_of("--delay 1 join:2 run:10 loss:100% run:10 loss:0% run:10") == [
+      "-- 2 nodes joined",
+      "10 all 2 1 1 1.0 1 0.0 0% 0% 0% - - -",
+      "-- the network now loses 100% of messages",
+      "20 all 2 2 0 0.0 0 0.0 - - 0% - - -",
+      "-- the network now loses 0% of messages",
+      "30 all 2 1 1 1.0 1 0.0 0% 0% 0% - - -",
+      "",
+      "Swaps: 59 started, 39 answered, 0 answered late, 20 lost outbound, "
+        + "0 lost halfway, 0 under way",
+    ]
+  })
+}
+
+test "a pair finds each other after a split" with scenarios {
+  with_tool(() => {
+    expect report_of("--delay 1 join:2 run:10 split:50% run:10 heal run:10") == [
+      "-- 2 nodes joined",
+      "10 all 2 1 1 1.0 1 0.0 0% 0% 0% - - -",
+      "-- the network split, with 1 node on side B",
+      "20 A 1 1 0 0.0 0 0.0 - - 0% - - -",
+      "20 B 1 1 0 0.0 0 0.0 - - 0% - - -",
+      "-- the split healed",
+      "30 all 2 1 1 1.0 1 0.0 0% 0% 0% - - -",
+      "",
+      "Swaps: 59 started, 39 answered, 0 answered late, 20 lost outbound, "
+        + "0 lost halfway, 0 under way",
+    ]
+  })
+}
+
+test "a survivor keeps asking its dead former contact, whose address doesn't linger for that"
+    with scenarios {
+  with_tool(() => {
+    expect report_of("--seed 2 --delay 1 join:2 run:10 fail:50% run:10") == [
+      "-- 2 nodes joined",
+      "10 all 2 1 1 1.0 1 0.0 0% 0% 0% - - -",
+      "-- 1 node failed",
+      "20 all 1 1 0 0.0 0 0.0 - - 0% - - -",
+      "",
+      "Addresses of 1 node that failed at round 10: half gone after 2 rounds, "
+        + "90% gone after 2 rounds, all gone after 2 rounds",
+      "Swaps: 29 started, 18 answered, 0 answered late, 10 lost outbound, "
+        + "1 lost halfway, 0 under way",
+    ]
+  })
+}
+
+test "nodes that hear nothing keep asking their introducers" with scenarios {
+  with_tool(() => {
+    expect report_of("loss:100% join:5 run:10") == [
+      "-- the network now loses 100% of messages",
+      "-- 5 nodes joined",
+      "10 all 5 5 0 0.0 0 0.0 - - 0% - - -",
+      "",
+      "Swaps: 40 started, 0 answered, 0 answered late, 40 lost outbound, "
+        + "0 lost halfway, 0 under way",
+    ]
+  })
+}
