@@ -1,7 +1,10 @@
 # Notes
 
 ## Open questions about the spec
-None.
+- **Must a cluster be one island within 40 rounds of an outage's end on every seed?** Here it's
+  likely, but not certain, since a small island only rejoins when a check-in happens to draw a live
+  node outside it. After `join:1000 run:40 fail:50% run:60 loss:100% run:25 loss:0%` it takes 12
+  rounds on the default seed, and at most 40 on seeds 1 to 200, except for 76 (41) and 143 (42).
 
 ## Rules that must always hold
 1. My contact list never exceeds its limit, and never holds me or anyone twice.

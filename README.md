@@ -37,23 +37,23 @@ round side    live islands  least  mean most    sd    dead cut-off    have  medi
    20  all    1000       1     10  20.0   38   3.7      0%      0%   38.0%     919   16.5%   41.0%
    40  all    1000       1     13  20.0   29   2.6      0%      0%    100%    1021    8.1%   20.9%
 -- 500 nodes failed
-   60  all     500       1      4  15.6   32   4.2   20.5%      0%   99.8%     997   99.4%  152.0%
-   80  all     500       1     11  20.0   33   3.8      0%      0%    100%     594   18.8%   43.8%
-  100  all     500       1     12  20.0   30   2.9      0%      0%    100%     507    5.8%   14.0%
+   60  all     500       1      5  15.5   29   4.3   20.8%      0%    100%    1014  102.8%  163.4%
+   80  all     500       1      9  20.0   32   3.7      0%      0%    100%     602   20.4%   43.6%
+  100  all     500       1     13  20.0   29   2.8      0%      0%    100%     510    6.0%   15.4%
 -- the network split, with 150 nodes on side B
-  120    A     350       1      8  18.2   32   4.1      0%    8.3%    100%     506   44.6%   67.7%
-  120    B     150       1      3  10.7   21   4.0      0%   42.9%    100%     500  233.0%  299.6%
-  140    A     350       1     10  20.0   34   3.7      0%      0%    100%     386   10.9%   23.7%
-  140    B     150       1      9  20.0   31   5.1      0%      0%   98.7%     231   54.0%  104.3%
-  160    A     350       1     12  20.0   30   3.2      0%      0%    100%     354    4.9%   12.0%
-  160    B     150       1     10  20.0   32   4.0      0%      0%    100%     154    4.0%   10.1%
+  120    A     350       1      7  18.2   29   4.0      0%    8.3%    100%     502   43.4%   64.9%
+  120    B     150       1      3  10.2   21   3.6      0%   44.4%    100%     502  234.3%  311.7%
+  140    A     350       1     11  20.0   32   3.5      0%      0%    100%     388   11.1%   26.6%
+  140    B     150       1      8  19.9   41   5.4      0%      0%   98.0%     229   52.7%   90.0%
+  160    A     350       1     13  20.0   30   3.1      0%      0%    100%     356    4.0%   12.3%
+  160    B     150       1     11  20.0   32   4.0      0%      0%    100%     153    4.0%   10.0%
 -- the split healed
-  180  all     500       1     11  20.0   32   3.1      0%      0%    100%     433   13.4%   41.6%
-  200  all     500       1     12  20.0   29   3.0      0%      0%    100%     512    6.0%   14.6%
-  220  all     500       1     11  20.0   30   3.0      0%      0%    100%     510    5.2%   13.8%
+  180  all     500       1     11  20.0   28   2.9      0%      0%    100%     443   11.7%   32.6%
+  200  all     500       1     12  20.0   29   2.9      0%      0%    100%     510    5.4%   14.2%
+  220  all     500       1     12  20.0   31   3.1      0%      0%    100%     507    5.2%   13.6%
 
-Addresses of 500 nodes that failed at round 40: half gone after 28 rounds, 90% gone after 31 rounds, all gone after 34 rounds
-Swaps: 129999 started, 113952 answered, 0 answered late, 15691 lost outbound, 172 lost halfway, 184 under way
+Addresses of 500 nodes that failed at round 40: half gone after 28 rounds, 90% gone after 31 rounds, all gone after 35 rounds
+Swaps: 129999 started, 113615 answered, 0 answered late, 16002 lost outbound, 187 lost halfway, 195 under way
 ```
 
 - **islands** counts the groups of nodes that have no contact between them.
@@ -134,6 +134,8 @@ nothing. The proofs cover calls that return, and don't rule out a panic.
 - That what's meant to be random is spread evenly, that nodes are known evenly, that estimates come
   close, and that both recover from failures and splits. These are tested on fixed seeds, and
   NOTES.md has cases where they don't hold.
+- That a cluster is one island again after an outage or a split, though most introducers are dead.
+  Small ones are tested on generated breaks, and the limit of 40 rounds on one plan and seed.
 - The report. On generated plans, each side's figures are compared with a plain recount of its
   nodes, lingering with a plain search, and the printed lines with a second run of the plan. Late
   replies are compared with a timing of each swap by the true clock.
