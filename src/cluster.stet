@@ -195,7 +195,14 @@ pub fn Cluster.split(edit self, share: Percent) -> Size {
 pub fn Cluster.heal(edit self) {
   claim every member in @members { member.side == :main }
 
-  for address in @cut_off { @members[address].side = :main }
+  for at, address in @cut_off {
+    invariant every other, member in @members {
+      if member.side == :cut_off { @cut_off[at..].has(other) }
+    }
+
+    @members[address].side = :main
+  }
+
   @cut_off.clear()
 }
 
