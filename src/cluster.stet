@@ -173,6 +173,7 @@ pub fn Cluster.fail_nodes(edit self, share: Percent) -> List<Address> {
 
   failed = @choose(share)
   for address in failed {
+    // No time passes, and the earlier failures keep their ticks.
     invariant @settings == old @settings and @network.now == old @network.now
     invariant every other, tick in old @failed_at { @failed_at.get(other) == tick }
 
