@@ -1,10 +1,7 @@
 # Notes
 
 ## Open questions about the spec
-- **Must a cluster be one island within 40 rounds of an outage's end on every seed?** Here it's
-  likely, but not certain, since a small island only rejoins when a check-in happens to draw a live
-  node outside it. After `join:1000 run:40 fail:50% run:60 loss:100% run:25 loss:0%` it takes 12
-  rounds on the default seed, and at most 40 on seeds 1 to 200, except for 76 (41) and 143 (42).
+None.
 
 ## Rules that must always hold
 1. My contact list never exceeds its limit, and never holds me or anyone twice.
@@ -12,17 +9,20 @@
 3. A node with too few repeated sightings says that it has no estimate yet.
 4. Unless it's checking in, a node swaps with its oldest contact. A swap that's lost costs it no
    contact but its partner.
-5. A dead node's address doesn't stay in anyone's list past the age limit.
+5. Each time that a node dies, its address leaves every list within the age limit, unless it comes
+   back first.
 6. The same command gives the same report, and the report says what really happened.
 7. Every swap is counted exactly once, and as answered only if its reply came in time.
 8. A node never remembers more than three former contacts, nor itself, and remembering one never
    gets it listed or passed on.
 9. A node counts no sighting in a round that it began with an empty list, or in the eight after it.
+10. Churn never changes the number of live nodes, and a node that it replaced never comes back.
+11. A node that comes back never takes a reply to its earlier self for an answer.
 
 ## Other rules
 - A round is 10 ticks. Nodes start their rounds at different ticks, and share no clock.
-- A new node is given up to three random live nodes as introducers. It keeps them for good, apart
-  from its list, so they're never passed on and don't count as lingering.
+- A new node is given up to three random live nodes as introducers. It keeps them until it fails,
+  apart from its list, so they're never passed on and don't count as lingering.
 - A node's former contacts are the last three different nodes, other than its introducers, that it
   took off its list for staying silent in a swap. One that's retired again becomes the latest. Only
   a later one pushes one out, and hearing from it doesn't. They too are kept apart from the list, so
@@ -36,6 +36,10 @@
   round's stale and silent contacts. That round counts as its first again for the early check-ins
   and for sightings. It keeps its earlier sightings, and its check-in of every 20 rounds stays where
   it was.
+- A cluster is usually one island again within 40 rounds of an outage's end, but that isn't promised.
+  A small island only rejoins when a check-in happens to draw a live node outside it. After
+  `join:1000 run:40 fail:50% run:60 loss:100% run:25 loss:0%` it takes 12 rounds on the default seed,
+  and at most 40 on seeds 1 to 200, except for 76 (41) and 143 (42).
 - A node that joins during a split is on its first introducer's side.
 - A message is dropped if its two nodes are on different sides when it would arrive.
 - A swap is given up when the next round begins. A reply that comes later only fills free places, so
@@ -51,7 +55,29 @@
 - A cluster of one or two has no estimate, since a message's sender isn't a sighting.
 - An estimate includes the node itself, and is above the number of nodes that it remembers sighting.
 - During a split, an estimate is judged against the live nodes on its own side.
-- The shares in `fail` and `split` are rounded down to whole nodes. A failed node never returns.
+- The shares in `fail`, `split` and `revive` are rounded down to whole nodes.
+- Each `churn` step sets a tally to 0. Before each round, exactly its share of the number of live
+  nodes is added, and the whole part is taken off. That many live nodes, drawn evenly, fail for good,
+  and then as many join, as by `join`. Neither prints a line.
+- A `churn` percentage with a point has digits on both sides of it, and at most three after it, even
+  if they're zeros. So `.5%`, `5.%` and `0.2500%` are refused.
+- `show` accepts just the numbers that will have joined by then, counting churn's.
+- A `churn` step that replaced anyone gets one lingering line, in step order among those of failures.
+  Each address is timed from its own failure.
+- A node that churn brought in is a newcomer until it has run ten rounds. `islands` leaves out a group
+  that has only newcomers, so it can be 0 while nodes are live. A newcomer still links other nodes.
+- A round doesn't slow down as replaced nodes pile up.
+- `revive` draws evenly from the nodes that `fail` stopped and that are still down. They come back in
+  order of number. Each keeps its number, its side of any split and the ticks at which its rounds
+  begin. One that was down when a split began is on side A.
+- In all else a node that comes back is like one that has just joined. It remembers nothing, counts
+  its rounds from the first again, and is no newcomer. Its introducers are drawn from the live nodes
+  on its side, including those that came back before it, or from the other side if there are none.
+- Copies of its address keep their ages, and count as live again. It answers requests as usual. A
+  reply to a swap that it began before it failed is late, whatever the delay.
+- If its address was already gone, its failure's lingering line is unchanged. Otherwise that line
+  counts it as `back in use`, and never as gone, and the shares are still of all that failed. If it
+  dies again, it's timed afresh in the line of the step that stopped it.
 - A row is printed every `--every` rounds, and at the end of each `run`.
 - Settings that defeat the protocol still run, and the report shows the result. `--contacts 1` or
   `--max-age 1` breaks the cluster into islands, `--swap 1` gives next to no estimates, and a
