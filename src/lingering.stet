@@ -2,55 +2,56 @@
 import ./cluster { Cluster }
 import ./contacts { Address }
 
-data Failure { round: Int, addresses: List<Address> }
+// What became of one step's addresses. `lasted` has the number of rounds that each one took to go,
+// shortest first, and leaves out those that are still about.
+pub data Outcome { round: Int, failed: Int = 0, lasted: List<Int> = [] }
+
+// When an address's node failed, and which of the outcomes counts it.
+data Death { round: Int, outcome: Int }
 
 pub type Lingering {
-  failures: List<Failure>,
-  remaining: Set<Address>,     // the dead addresses that were still about at the last look
-  gone_in: Map<Address, Int>,  // for each of the others, the round in which it was first missing
+  so_far: List<Outcome>,           // in step order, with `lasted` not yet sorted
+  remaining: Map<Address, Death>,  // the dead addresses that were still about at the last look
+  is_held: List<Bool>,             // by address, and only up to date for those that remain
 }
 
-// What became of one failure's addresses. `lasted` has the number of rounds that each one took to
-// go, shortest first, and leaves out those that are still about.
-pub data Outcome { round: Int, failed: Int, lasted: List<Int> }
+pub fn Lingering.new() -> Lingering { Lingering { so_far: [], remaining: Map(), is_held: [] } }
 
-pub fn Lingering.new() -> Lingering { Lingering { failures: [], remaining: Set(), gone_in: Map() } }
-
-pub fn Lingering.follow(edit self, take addresses: List<Address>, whole: Cluster) {
+pub fn Lingering.follow(edit self, addresses: [Address], whole: Cluster) {
   if addresses.is_empty() { return }
-  @remaining.extend(addresses)
-  @failures.push(Failure { round: whole.round, addresses })
+  death = Death { round: whole.round, outcome: @so_far.size }
+  @so_far.push(Outcome { round: whole.round, failed: addresses.size })
+  for address in addresses { @remaining[address] = death }
   @observe(whole)
 }
 
 // Call this after each round. A copy in a message counts, since it may yet land in a list.
 pub fn Lingering.observe(edit self, whole: Cluster) {
   if @remaining.is_empty() { return }
-  var is_held = List.filled(whole.members.size, false)
+
+  // Clearing every mark would take longer with each node that has ever joined.
+  @is_held.grow_to(whole.members.size, false)
+  for address, _ in @remaining { @is_held[address] = false }
   for holder in whole.live {
-    for contact in whole.live_node(holder).list.contacts { is_held[contact.address] = true }
+    for contact in whole.live_node(holder).list.contacts { @is_held[contact.address] = true }
   }
 
   whole.network.each_in_flight(message => {
-    is_held[message.from] = true
-    for contact in message.contacts { is_held[contact.address] = true }
+    @is_held[message.from] = true
+    for contact in message.contacts { @is_held[contact.address] = true }
   })
 
-  for address in @remaining {
-    if not is_held[address] { @gone_in[address] = whole.round }
+  for address, death in @remaining {
+    if not @is_held[address] {
+      @so_far[death.outcome].lasted.push(whole.round - death.round)
+    }
   }
 
-  @remaining.retain(address => is_held[address])
+  @remaining.retain((address, _) => @is_held[address])
 }
 
 pub fn Lingering.outcomes(self) -> List<Outcome> {
-  @failures.map(failure => Outcome {
-    round: failure.round,
-    failed: failure.addresses.size,
-    lasted: failure.addresses
-      .filter_map(address => @gone_in.get(address).map(round => round - failure.round))
-      .sorted(),
-  })
+  @so_far.map(outcome => Outcome { ..outcome, lasted: outcome.lasted.sorted() })
 }
 
 // Returns the rounds that it took for at least this share of the addresses to go, if they have.
