@@ -1,6 +1,6 @@
 // Runs many nodes on the simulated network. This module sees the truth, and the nodes never do.
 import random
-import ./contacts { Address, Contact, Positive }
+import ./contacts { Address, Contact }
 import ./network { Network, Percent }
 import ./node { Message, Node, Settings, ticks_per_round }
 
@@ -144,7 +144,7 @@ spec fn is_with_introducer(members: [Member], address: Int) -> Bool {
 
 // Each new node is introduced to live nodes that came before it, and starts on the first one's
 // side.
-pub fn Cluster.join(edit self, count: Positive) {
+pub fn Cluster.join(edit self, count: Size) {
   claim @members.size == old @members.size + count
   claim every address in old @members.size..@members.size { is_with_introducer(@members, address) }
 
@@ -159,19 +159,38 @@ pub fn Cluster.join(edit self, count: Positive) {
   }
 }
 
-// Chooses a share of the live nodes at random, rounded down.
-fn Cluster.choose(edit self, share: Percent) -> List<Address> {
+// Returns a share of the number of live nodes, rounded down.
+fn Cluster.share_of_live(self, share: Percent) -> Size { @live.size * share / 100 }
+
+// Chooses live nodes at random.
+fn Cluster.choose(edit self, count: Size) -> List<Address> {
   claim every address in result { address < @members.size and @is_live(address) }
   claim identical(self, Cluster { ..old self, rng: @rng })
 
-  @rng.sample(@live, @live.size * share / 100)
+  @rng.sample(@live, count)
 }
 
 // Stops a share of the live nodes without warning, and returns their addresses.
 pub fn Cluster.fail_nodes(edit self, share: Percent) -> List<Address> {
   claim every address in result { @failed_at.get(address) == @network.now }
 
-  failed = @choose(share)
+  @stop(@share_of_live(share))
+}
+
+// Stops this many live nodes for good, lets as many join, and returns the addresses that stopped.
+pub fn Cluster.replace(edit self, count: Size) -> List<Address> {
+  require count <= @live.size
+
+  if count == 0 { return [] }
+  replaced = @stop(count)
+  @join(count)
+  replaced
+}
+
+fn Cluster.stop(edit self, count: Size) -> List<Address> {
+  claim every address in result { @failed_at.get(address) == @network.now }
+
+  failed = @choose(count)
   for address in failed {
     // No time passes, and the earlier failures keep their ticks.
     invariant @settings == old @settings and @network.now == old @network.now
@@ -187,7 +206,7 @@ pub fn Cluster.fail_nodes(edit self, share: Percent) -> List<Address> {
 
 // Cuts a share of the live nodes off from the rest, and returns how many that is.
 pub fn Cluster.split(edit self, share: Percent) -> Size {
-  chosen = @choose(share)
+  chosen = @choose(@share_of_live(share))
   for address in chosen { @members[address].side = :cut_off }
   @cut_off.extend(chosen)
   chosen.size

@@ -1,10 +1,19 @@
-import ./contacts { Address, Contact }
+import ./contacts { Address, Contact, Positive }
 import ./network { Percent }
 import ./node { Kind, Message, Settings, ticks_per_round }
 
 type Small = Int where 1 <= it <= 6
 type Delay = Int where 1 <= it <= 25
-type Event = join(Small) | fail_nodes(Percent) | split(Percent) | heal | loss(Percent) | run(Small)
+
+type Event =
+  | join(Small)
+  | fail_nodes(Percent)
+  | replace(Percent)
+  | split(Percent)
+  | heal
+  | loss(Percent)
+  | run(Small)
+
 type Events = List<Event> where it.size <= 16
 
 const modest = Settings {
@@ -69,6 +78,9 @@ test "whatever happens, lists keep their rules and a dead node looks as old as i
     match event {
       :join(count) => cluster.join(count)
       :fail_nodes(share) => for address in cluster.fail_nodes(share) { failed_at[address] = now }
+      :replace(share) => for address in cluster.replace(cluster.live.size * share / 100) {
+        failed_at[address] = now
+      }
       :split(share) => { _ = cluster.split(share) }
       :heal => cluster.heal()
       :loss(share) => cluster.set_loss(share)
@@ -236,4 +248,31 @@ test "old and new nodes are as likely to fail, to be cut off and to be introduce
   cluster.join(100)
   introducers = cluster.members[1000..].flat_map(member => member.node?.introducers else [])
   expect 100 < introducers.count(address => address < 500) < 180
+}
+
+test "replaced nodes all fail before as many new ones join, even during a split" (
+  seed: u32,
+  share: Percent,
+) {
+  var cluster = settled(12, seed)
+  _ = cluster.split(50)
+  count = 12 * share / 100
+  replaced = cluster.replace(count)
+  expect replaced.size == count
+  expect cluster.live.size == 12 and cluster.members.size == 12 + count
+  for address in 0..12 { expect cluster.is_live(address) != replaced.has(address) }
+  for address in 12..12 + count {
+    introducers = cluster.live_node(address).introducers
+    expect introducers.size == min(3, address - count)
+    expect introducers.all(introducer => cluster.is_live(introducer))
+    expect cluster.members[address].side
+      == (introducers.first().map(first => cluster.members[first].side) else Side.main)
+  }
+}
+
+test "old and new nodes are as likely to be replaced" {
+  var cluster = Cluster(modest, 7)
+  cluster.join(1000)
+  _ = cluster.replace(500)
+  expect 160 < cluster.replace(400).count(address => address < 1000) < 240
 }
