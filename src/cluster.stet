@@ -7,11 +7,14 @@ import ./node { Message, Node, Settings, ticks_per_round }
 // A new node has more than one introducer, so that it can still get back in when some have failed.
 const introducer_count = 3
 
+// A node that churn brought in is a newcomer until it has run this many rounds.
+const newcomer_rounds = 10
+
 // Every node is on the main side unless there's a split.
 pub type Side = main | cut_off
 
 // `node` is none once it has failed. Its side still decides where its last messages can go.
-pub data Member { node: Node?, side: Side }
+pub data Member { node: Node?, side: Side, is_from_churn: Bool }
 
 // A swap is lost halfway if its partner has acted on the request and the reply never arrives. It's
 // answered late if the reply reaches a node that has begun a later round, and so has given it up.
@@ -134,6 +137,10 @@ pub fn Cluster.live_node(self, address: Address) -> read Node {
   @members[address].node else panic("only a live node is looked up")
 }
 
+pub fn Cluster.is_newcomer(self, address: Address) -> Bool {
+  @members[address].is_from_churn and @live_node(address).round() < newcomer_rounds
+}
+
 // Says that a node is live, and on its first introducer's side, or the main side if it has none.
 spec fn is_with_introducer(members: [Member], address: Int) -> Bool {
   member = members.get(address) else return false
@@ -144,7 +151,7 @@ spec fn is_with_introducer(members: [Member], address: Int) -> Bool {
 
 // Each new node is introduced to live nodes that came before it, and starts on the first one's
 // side.
-pub fn Cluster.join(edit self, count: Size) {
+pub fn Cluster.join(edit self, count: Size, is_from_churn: Bool = false) {
   claim @members.size == old @members.size + count
   claim every address in old @members.size..@members.size { is_with_introducer(@members, address) }
 
@@ -153,7 +160,12 @@ pub fn Cluster.join(edit self, count: Size) {
     side = if introducers.first() is some(first) { @members[first].side } else { Side.main }
     address = @members.size
     phase = @rng.below(ticks_per_round)
-    @members.push(Member { node: Node(address, @settings, introducers, phase), side })
+    @members.push(Member {
+      node: Node(address, @settings, introducers, phase),
+      side,
+      is_from_churn,
+    })
+
     @live.push(address)
     if side == :cut_off { @cut_off.push(address) }
   }
@@ -183,7 +195,7 @@ pub fn Cluster.replace(edit self, count: Size) -> List<Address> {
 
   if count == 0 { return [] }
   replaced = @stop(count)
-  @join(count)
+  @join(count, is_from_churn: true)
   replaced
 }
 

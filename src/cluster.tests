@@ -276,3 +276,16 @@ test "old and new nodes are as likely to be replaced" {
   _ = cluster.replace(500)
   expect 160 < cluster.replace(400).count(address => address < 1000) < 240
 }
+
+test "a node that churn brought in is a newcomer for ten rounds, and one that joined never is" {
+  var cluster = settled(20, 8)
+  _ = cluster.replace(15)
+  cluster.join(5)
+  for rounds_run in 0..=12 {
+    for address in cluster.live {
+      expect cluster.is_newcomer(address) == (20 <= address < 35 and rounds_run < 10)
+    }
+
+    cluster.run_round()
+  }
+}

@@ -14,7 +14,7 @@ pub data Accuracy { median: F64, median_miss: F64, ninetieth_miss: F64 }
 
 pub data Survey {
   live: Int,
-  islands: Int,  // groups of nodes with no contact between them, in either direction
+  islands: Int,  // groups with no contact between them either way, other than those of newcomers
   known_by: KnownBy?,
   contacts: Int,
   dead_contacts: Int,
@@ -23,8 +23,13 @@ pub data Survey {
   accuracy: Accuracy?,
 }
 
-// What a live node believes.
-data Beliefs { address: Address, known: List<Address>, estimate: Estimate }
+// What a live node believes, and whether churn has only just brought it in.
+data Beliefs {
+  address: Address,
+  known: List<Address>,
+  estimate: Estimate,
+  is_newcomer: Bool = false,
+}
 
 pub fn of_side(whole: Cluster, side: Side) -> Survey {
   var nodes = List<Beliefs>()
@@ -32,7 +37,8 @@ pub fn of_side(whole: Cluster, side: Side) -> Survey {
     if whole.members[address].side == side {
       running = whole.live_node(address)
       known = running.list.contacts.map(contact => contact.address)
-      nodes.push(Beliefs { address, known, estimate: running.estimate() })
+      is_newcomer = whole.is_newcomer(address)
+      nodes.push(Beliefs { address, known, estimate: running.estimate(), is_newcomer })
     }
   }
 
@@ -44,12 +50,12 @@ fn measure(nodes: [Beliefs], is_live: fn(Address) -> Bool) -> Survey {
   for place, beliefs in nodes { places[beliefs.address] = place }
 
   var holders = List.filled(nodes.size, 0), groups = graph.UnionFind()
-  var islands = nodes.size, dead_contacts = 0, cut_off_contacts = 0
+  var dead_contacts = 0, cut_off_contacts = 0
   for place, beliefs in nodes {
     for address in beliefs.known {
       if places.get(address) is some(other) {
         holders[other] += 1
-        if groups.union(place, other) { islands -= 1 }
+        _ = groups.union(place, other)
       } else if is_live(address) {
         cut_off_contacts += 1
       } else {
@@ -58,10 +64,17 @@ fn measure(nodes: [Beliefs], is_live: fn(Address) -> Bool) -> Survey {
     }
   }
 
+  // Under churn there's nearly always a newcomer that hasn't found the rest yet, and that doesn't
+  // mean that the cluster is broken.
+  var islands = Set<Size>()
+  for place, beliefs in nodes {
+    if not beliefs.is_newcomer { islands.add(groups.find(place)) }
+  }
+
   estimates = nodes.filter_map(beliefs => if beliefs.estimate is :about(n) { F64(n) } else { none })
   Survey {
     live: nodes.size,
-    islands,
+    islands: islands.size,
     known_by: spread(holders),
     contacts: nodes.sum(beliefs => beliefs.known.size),
     dead_contacts,

@@ -23,6 +23,24 @@ test "a survey matches one that was worked out by hand" {
   }
 }
 
+test "a group of newcomers alone is no island, but they count in all else" {
+  // Newcomer 2 is the only link between 1 and 3, and newcomer 4 is on an island with 5.
+  nodes = [
+    Beliefs { address: 1, known: [], estimate: :not_yet(0) },
+    Beliefs { address: 2, known: [1, 3], estimate: :not_yet(0), is_newcomer: true },
+    Beliefs { address: 3, known: [], estimate: :not_yet(0) },
+    Beliefs { address: 4, known: [], estimate: :not_yet(0), is_newcomer: true },
+    Beliefs { address: 5, known: [4], estimate: :not_yet(0) },
+    Beliefs { address: 6, known: [7], estimate: :about(5), is_newcomer: true },
+    Beliefs { address: 7, known: [9], estimate: :not_yet(0), is_newcomer: true },
+    Beliefs { address: 8, known: [], estimate: :not_yet(0), is_newcomer: true },
+  ]
+  as_usual =
+    measure(nodes.map(one => Beliefs { ..one, is_newcomer: false }), address => address != 9)
+  expect as_usual.islands == 4
+  expect measure(nodes, address => address != 9) == Survey { ..as_usual, islands: 2 }
+}
+
 test "with nobody live, there's nothing to measure" {
   expect measure([], _ => false)
     is Survey { live: 0, islands: 0, known_by: none, accuracy: none, .. }
@@ -116,15 +134,17 @@ fn known_to(whole: Cluster, holder: Address) -> List<Address> {
 fn count_islands(whole: Cluster, ours: [Address]) -> Int {
   var unreached = copy ours, islands = 0
   while unreached.pop() is some(first) {
-    islands += 1
-    var frontier: List<Address> = [first]
+    var frontier: List<Address> = [first], has_only_newcomers = true
     while frontier.pop() is some(one) {
+      if not whole.is_newcomer(one) { has_only_newcomers = false }
       linked = unreached.filter(
         other => known_to(whole, one).has(other) or known_to(whole, other).has(one)
       )
       unreached.retain(other => not linked.has(other))
       frontier += linked
     }
+
+    if not has_only_newcomers { islands += 1 }
   }
 
   islands
@@ -183,7 +203,16 @@ fn expect_recount(whole: Cluster, side: Side) {
 }
 
 type Few = Int where 1 <= it <= 6
-type Event = join(Few) | fail_nodes(Percent) | split(Percent) | heal | loss(Percent) | run(Few)
+
+type Event =
+  | join(Few)
+  | fail_nodes(Percent)
+  | replace(Percent)
+  | split(Percent)
+  | heal
+  | loss(Percent)
+  | run(Few)
+
 type Events = List<Event> where it.size <= 12
 
 test "each side's survey matches a plain recount of its nodes" (
@@ -201,6 +230,7 @@ test "each side's survey matches a plain recount of its nodes" (
     match event {
       :join(count) => whole.join(count)
       :fail_nodes(share) => { _ = whole.fail_nodes(share) }
+      :replace(share) => { _ = whole.replace(whole.live.size * share / 100) }
       :split(share) => { _ = whole.split(share) }
       :heal => whole.heal()
       :loss(share) => whole.set_loss(share)
