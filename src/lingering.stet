@@ -2,26 +2,46 @@
 import ./cluster { Cluster }
 import ./contacts { Address }
 
+pub type Cause = failure | churn
+
 // What became of one step's addresses. `lasted` has the number of rounds that each one took to go,
 // shortest first, and leaves out those that are still about.
-pub data Outcome { round: Int, failed: Int = 0, lasted: List<Int> = [] }
+pub data Outcome { cause: Cause = :failure, round: Int, failed: Int = 0, lasted: List<Int> = [] }
 
 // When an address's node failed, and which of the outcomes counts it.
 data Death { round: Int, outcome: Int }
 
 pub type Lingering {
   so_far: List<Outcome>,           // in step order, with `lasted` not yet sorted
+  churn_outcome: Int?,             // the place there of the latest churn step
   remaining: Map<Address, Death>,  // the dead addresses that were still about at the last look
   is_held: List<Bool>,             // by address, and only up to date for those that remain
 }
 
-pub fn Lingering.new() -> Lingering { Lingering { so_far: [], remaining: Map(), is_held: [] } }
+pub fn Lingering.new() -> Lingering {
+  Lingering { so_far: [], churn_outcome: none, remaining: Map(), is_held: [] }
+}
 
+// Follows the addresses of a fail step.
 pub fn Lingering.follow(edit self, addresses: [Address], whole: Cluster) {
+  @so_far.push(Outcome { round: whole.round })
+  @add_deaths(addresses, @so_far.size - 1, whole)
+}
+
+// A churn step takes its place at once, since a later step may stop nodes before it replaces any.
+pub fn Lingering.begin_churn(edit self, whole: Cluster) {
+  @churn_outcome = @so_far.size
+  @so_far.push(Outcome { cause: :churn, round: whole.round })
+}
+
+pub fn Lingering.follow_replaced(edit self, addresses: [Address], whole: Cluster) {
+  @add_deaths(addresses, @churn_outcome else panic("only churn replaces nodes"), whole)
+}
+
+fn Lingering.add_deaths(edit self, addresses: [Address], outcome: Int, whole: Cluster) {
   if addresses.is_empty() { return }
-  death = Death { round: whole.round, outcome: @so_far.size }
-  @so_far.push(Outcome { round: whole.round, failed: addresses.size })
-  for address in addresses { @remaining[address] = death }
+  @so_far[outcome].failed += addresses.size
+  for address in addresses { @remaining[address] = Death { round: whole.round, outcome } }
   @observe(whole)
 }
 
@@ -50,8 +70,11 @@ pub fn Lingering.observe(edit self, whole: Cluster) {
   @remaining.retain((address, _) => @is_held[address])
 }
 
+// Leaves out the steps that stopped nobody.
 pub fn Lingering.outcomes(self) -> List<Outcome> {
-  @so_far.map(outcome => Outcome { ..outcome, lasted: outcome.lasted.sorted() })
+  @so_far
+    .filter(outcome => outcome.failed > 0)
+    .map(outcome => Outcome { ..outcome, lasted: outcome.lasted.sorted() })
 }
 
 // Returns the rounds that it took for at least this share of the addresses to go, if they have.

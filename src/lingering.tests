@@ -4,7 +4,7 @@ import ./network { Percent }
 import ./node { Settings }
 
 type Rounds = Int where 0 <= it <= 12
-type Event = join | fail_nodes(Percent) | loss(Percent) | run
+type Event = join | fail_nodes(Percent) | churn | replace(Percent) | loss(Percent) | run
 type Events = List<Event> where it.size <= 24
 
 const settings = Settings {
@@ -54,13 +54,35 @@ test "each address lasts until the first round in which it's nowhere" (
   if after > settings.max_age_rounds { expect remaining.is_empty() }
 }
 
-test "failures that overlap are each followed until their addresses are nowhere" (
+// A plain record of one step, with each address that it stopped and the round in which it did.
+data Followed { cause: Cause, round: Int, stopped: List<Stopped> = [] }
+data Stopped { address: Address, round: Int, gone_in: Int? = none }
+
+fn stopped_now(addresses: [Address], whole: Cluster) -> List<Stopped> {
+  addresses.map(address => Stopped { address, round: whole.round })
+}
+
+fn Followed.search(edit self, whole: Cluster) {
+  for edit one in @stopped {
+    if is_anywhere(one.address, whole) {
+      expect one.gone_in is none  // An address that's gone never comes back.
+    } else if one.gone_in is none {
+      one.gone_in = whole.round
+    }
+  }
+}
+
+fn Followed.outcome(self) -> Outcome {
+  lasted = @stopped.filter_map(one => one.gone_in.map(round => round - one.round)).sorted()
+  Outcome { cause: @cause, round: @round, failed: @stopped.size, lasted }
+}
+
+test "failures and churn that overlap are each followed until their addresses are nowhere" (
   seed: u32,
   events: Events,
 ) {
-  var whole = Cluster(settings, seed), lingering = Lingering()
-  var expected = List<Outcome>(), failures = List<List<Address>>()
-  start: List<Event> = [:join, :join, :run, :run, :run, :fail_nodes(50)]
+  var whole = Cluster(settings, seed), lingering = Lingering(), steps = List<Followed>()
+  start: List<Event> = [:join, :join, :run, :churn, :run, :run, :fail_nodes(50)]
   for event in start + events {
     match event {
       :join => whole.join(8)
@@ -72,20 +94,27 @@ test "failures that overlap are each followed until their addresses are nowhere"
       :fail_nodes(share) => {
         failed = whole.fail_nodes(share)
         lingering.follow(failed, whole)
-        if not failed.is_empty() {
-          expected.push(Outcome { round: whole.round, failed: failed.size, lasted: [] })
-          failures.push(failed)
-        }
+        steps.push(Followed {
+          cause: :failure,
+          round: whole.round,
+          stopped: stopped_now(failed, whole),
+        })
+      }
+      :churn => {
+        lingering.begin_churn(whole)
+        steps.push(Followed { cause: :churn, round: whole.round })
+      }
+      :replace(share) => {
+        replaced = whole.replace(whole.live.size * share / 100)
+        lingering.follow_replaced(replaced, whole)
+        edit latest = steps.last_where(step => step.cause == :churn) else panic("no churn")
+        latest.stopped += stopped_now(replaced, whole)
       }
     }
 
-    for at, addresses in failures {
-      gone = addresses.count(address => not is_anywhere(address, whole))
-      expect gone >= expected[at].lasted.size  // An address that's gone never comes back.
-      expected[at].lasted.grow_to(gone, whole.round - expected[at].round)
-    }
-
-    expect lingering.outcomes() == expected
+    for edit step in steps { step.search(whole) }
+    expect lingering.outcomes()
+      == steps.filter(step => not step.stopped.is_empty()).map(step => step.outcome())
   }
 }
 

@@ -77,7 +77,12 @@ pub fn linger_line(outcome: Outcome) -> Text {
 
   remaining = outcome.failed - outcome.lasted.size
   if remaining > 0 { parts.push("{remaining} still lingering at the end") }
-  "Addresses of {nodes(outcome.failed)} that failed at round {outcome.round}: {parts.join(", ")}"
+  fate = match outcome.cause {
+    :failure => "failed at"
+    :churn => "churn replaced from"
+  }
+
+  "Addresses of {nodes(outcome.failed)} that {fate} round {outcome.round}: {parts.join(", ")}"
 }
 
 pub fn swaps_line(swaps: SwapCounts) -> Text {

@@ -38,6 +38,9 @@ test "addresses that are still about aren't reported as gone" {
     .ends_with("half gone after 5 rounds, 90% gone after 9 rounds, all gone after 10 rounds")
 }
 
+expect linger_line(Outcome { cause: :churn, round: 7, failed: 1 })
+  == "Addresses of 1 node that churn replaced from round 7: 1 still lingering at the end"
+
 expect swaps_line(SwapCounts {
   started: 15,
   answered: 5,
