@@ -2,8 +2,10 @@
 // before it runs which nodes will have joined.
 import ./contacts { Positive }
 
+pub type Thousandths = Decimal(3)
+
 // The percentage of the live nodes that's replaced in each round.
-pub type Rate = Decimal(3) where 0 <= it <= 100
+pub type Rate = Thousandths where 0 <= it <= 100
 
 // The tally counts in the rate's units, which are thousandths of a percent, so it's exact.
 const units_per_node = 100_000

@@ -193,7 +193,6 @@ pub fn Cluster.fail_nodes(edit self, share: Percent) -> List<Address> {
 pub fn Cluster.replace(edit self, count: Size) -> List<Address> {
   require count <= @live.size
 
-  if count == 0 { return [] }
   replaced = @stop(count)
   @join(count, is_from_churn: true)
   replaced

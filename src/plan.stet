@@ -1,4 +1,5 @@
 // The steps that drive a simulation, which are written as in `join:1000 run:50 fail:30%`.
+import ./churn { Churn, Rate, Thousandths }
 import ./contacts { Address, Positive }
 import ./network { Percent }
 
@@ -9,15 +10,17 @@ pub type Step =
   | join(count: Positive)
   | run(rounds: Positive)
   | fail_nodes(Percent)
+  | churn(Rate)
   | split(Share)
   | heal
   | loss(Percent)
   | show(Address)
 
 pub table Problem | message: Str {
-  unknown         | "expected join:N, run:N, fail:P%, split:P%, heal, loss:P% or show:NODE"
+  unknown         | "expected join:N, run:N, fail:P%, churn:P%, split:P%, heal, loss:P% or show:NODE"
   bad_count       | "expected a number from 1 to 1000000000"
   bad_percent     | "expected a whole percentage from 0% to 100%"
+  bad_rate        | "expected a percentage from 0% to 100%, with up to three digits after a point"
   bad_share       | "expected a whole percentage from 1% to 99%"
   no_such_node    | "no node with that number has joined by then"
   already_split   | "the cluster is already split"
@@ -50,6 +53,7 @@ fn parse_step(word: Str) -> Step {
     "join" => :join(parse_count(value) else fail Problem.bad_count)
     "run" => :run(parse_count(value) else fail Problem.bad_count)
     "fail" => :fail_nodes(parse_percent(value) else fail Problem.bad_percent)
+    "churn" => :churn(parse_rate(value) else fail Problem.bad_rate)
     "split" => :split(parse_share(value) else fail Problem.bad_share)
     "loss" => :loss(parse_percent(value) else fail Problem.bad_percent)
     "show" => :show(parse_address(value) else fail Problem.no_such_node)
@@ -66,17 +70,36 @@ fn parse_percent(text: Str) -> Percent? {
   Percent.of(try digits.parse_digits(10))
 }
 
+fn parse_rate(text: Str) -> Rate? {
+  number = try text.strip_suffix("%")
+
+  // A Decimal would also take a sign, an exponent, a bare point or more zeros.
+  (whole, fraction) = number.cut('.')
+  _ = try whole.parse_digits(10)
+  if fraction is some(digits) and (digits.size > 3 or digits.parse_digits(10) is none) {
+    return none
+  }
+
+  Rate.of(try Thousandths.read(number))
+}
+
 // What the steps so far have done, as far as it decides which may come next.
-data Progress { joined: Int = 0, is_split: Bool = false }
+data Progress { joined: i128 = 0, live: Size = 0, churn: Churn = Churn(0), is_split: Bool = false }
 
 fn Progress.apply(edit self, step: Step) {
   match step {
-    :join(count) => @joined += count
+    :join(count) => {
+      @joined += count
+      @live += count
+    }
+    :run(rounds) => @joined += @churn.advance(@live, rounds)
+    :fail_nodes(share) => @live -= @live * share / 100
+    :churn(rate) => @churn = Churn(rate)
     :split(_) if @is_split => fail Problem.already_split
     :split(_) => @is_split = true
     :heal if not @is_split => fail Problem.not_split
     :heal => @is_split = false
     :show(address) if address >= @joined => fail Problem.no_such_node
-    :show(_) | :run(_) | :fail_nodes(_) | :loss(_) => {}
+    :show(_) | :loss(_) => {}
   }
 }

@@ -11,6 +11,52 @@ test "every kind of step is read" {
     == [:join(10), :loss(0), :run(5), :fail_nodes(100), :split(99), :heal, :show(9)]
 }
 
+test "a rate of churn is read exactly" {
+  expect parse_line("churn:0% churn:0.001% churn:0.25% churn:07.50% churn:100.000%")
+    == [:churn(0), :churn(0.001), :churn(0.25), :churn(7.5), :churn(100)]
+}
+
+test "a rate of churn has only digits, and at most three after a point" {
+  rate = each(
+    "",
+    "5",
+    "%",
+    "100.001%",
+    "101%",
+    "0.0625%",
+    "0.2500%",
+    ".5%",
+    "5.%",
+    "1.2.3%",
+    "1,5%",
+    "+5%",
+    "-0%",
+    "1.-5%",
+    "1e1%",
+    "1.0e1%",
+    "99999999999999999999%",
+  )
+  expect refusal("churn:{rate}") == (1, :bad_rate)
+}
+
+test "show counts the nodes that churn will have brought in" {
+  (steps, last) = each(
+    ("join:4 churn:100%", 3),
+    ("churn:100% run:9 join:4", 3),
+    ("join:4 churn:50% run:3", 9),
+    ("join:1 churn:25% run:3 run:5", 2),
+    ("join:1 churn:25% run:3 churn:25% run:7", 1),
+    ("join:9 churn:100% fail:50% run:2 join:1 run:1", 25),
+    ("join:1000000000 churn:0.001% run:1000000000", 10_000_999_999_999),
+  )
+  expect refusal("{steps} show:{last}") is none
+  expect refusal("{steps} show:{last + 1}") is some((_, :no_such_node))
+}
+
+test "a plan can replace more nodes than an Int holds" {
+  expect refusal("churn:100% {"join:1000000000 run:1000000000 ".repeat(100)} show:5") is none
+}
+
 test refusal {
   "join:1000000000 run:1000000000" => none
   "jion:5"                         => (1, :unknown)

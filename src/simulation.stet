@@ -1,4 +1,5 @@
 // Carries out a plan on a cluster, and reports on it line by line.
+import ./churn { Churn }
 import ./cluster { Cluster }
 import ./contacts { Positive }
 import ./lingering { Lingering }
@@ -8,12 +9,14 @@ import ./report
 import ./survey
 
 pub fn run(steps: [Step], settings: Settings, seed: Int, row_every: Positive, print: fn(Str)) {
-  var whole = Cluster(settings, seed), lingering = Lingering()
+  var whole = Cluster(settings, seed), lingering = Lingering(), churn = Churn(0)
   print(report.groups)
   print(report.headings())
   for step in steps {
     match step {
       :run(rounds) => for done in 1..=rounds {
+        due = Size(churn.advance(whole.live.size, 1))
+        if due > 0 { lingering.follow_replaced(whole.replace(due), whole) }
         whole.run_round()
         lingering.observe(whole)
         if whole.round % row_every == 0 or done == rounds { print_rows(whole, print) }
@@ -26,6 +29,11 @@ pub fn run(steps: [Step], settings: Settings, seed: Int, row_every: Positive, pr
         failed = whole.fail_nodes(share)
         print("-- {report.nodes(failed.size)} failed")
         lingering.follow(failed, whole)
+      }
+      :churn(rate) => {
+        churn = Churn(rate)
+        lingering.begin_churn(whole)
+        print("-- churn now replaces {rate.text().without_trailing_zeros()}% of nodes each round")
       }
       :split(share) =>
         print("-- the network split, with {report.nodes(whole.split(share))} on side B")

@@ -1,3 +1,4 @@
+import ./churn { Rate }
 import ./cluster { Side }
 import ./network { Percent }
 import ./plan { Share }
@@ -8,6 +9,7 @@ type Event =
   | join(Few)
   | run(Few)
   | fail_nodes(Percent)
+  | churn(Rate)
   | split_or_heal(Share)
   | loss(Percent)
   | show(Few)
@@ -32,6 +34,7 @@ fn plan_of(events: [Event]) -> List<Step> {
       :join(count) => :join(count)
       :run(rounds) => :run(rounds)
       :fail_nodes(share) => :fail_nodes(share)
+      :churn(rate) => :churn(rate)
       :split_or_heal(share) => if is_split { :heal } else { :split(share) }
       :loss(share) => :loss(share)
       :show(address) => :show(address)
@@ -48,6 +51,7 @@ fn plan_of(events: [Event]) -> List<Step> {
 fn retold(steps: [Step], seed: Int, row_every: Int) -> List<Text> {
   var twin = Cluster(settings, seed), lingering = Lingering(), rounds_run = 0, side_b = 0
   var lines: List<Text> = [report.groups, report.headings()]
+  var churn_rate: Rate = 0, tally = 0  // The tally is in hundred-thousandths of a node.
   for step in steps {
     live = twin.live
     match step {
@@ -56,6 +60,13 @@ fn retold(steps: [Step], seed: Int, row_every: Int) -> List<Text> {
         lines.push("-- {report.nodes(twin.live.size - live.size)} joined")
       }
       :run(rounds) => for left in reverse 0..rounds {
+        tally += churn_rate.units * live.size
+        if tally >= 100_000 {
+          lingering.follow_replaced(twin.replace(tally / 100_000), twin)
+        }
+
+        tally %= 100_000
+        expect twin.live.size == live.size
         twin.run_round()
         lingering.observe(twin)
         rounds_run += 1
@@ -76,6 +87,12 @@ fn retold(steps: [Step], seed: Int, row_every: Int) -> List<Text> {
         expect failed.size == live.size * share / 100
         lingering.follow(failed, twin)
         lines.push("-- {report.nodes(failed.size)} failed")
+      }
+      :churn(rate) => {
+        churn_rate = rate
+        tally = 0
+        lingering.begin_churn(twin)
+        lines.push("-- churn now replaces {F64(rate.units) / 1000.0}% of nodes each round")
       }
       :split(share) => {
         _ = twin.split(share)

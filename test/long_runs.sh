@@ -16,6 +16,12 @@ for steps in 'run:1' 'join:1 fail:10%' 'join:1 run:1 fail:10%' 'split:50% run:1 
   expect_quick "$steps, after many failures" join:500000 fail:100% join:10 $(repeated "$steps")
 done
 
+# Nor does a round go through the nodes that churn has replaced, or the steps that did so.
+expect_quick "churn" --every 1000000 join:10 churn:50% run:200000
+expect_quick "churn, after a mass replacement" --every 1000000 \
+  join:500000 churn:100% run:1 fail:100% join:10 churn:10% run:100000
+expect_quick "many steps of churn" join:10 $(repeated 'churn:50% run:5')
+
 # A round doesn't go through a node's sightings, or move them, whether or not its memory is full.
 for memory in 1 40000 1000000; do
   expect_quick "a memory of $memory" --memory $memory --every 100000 join:10 run:100000
