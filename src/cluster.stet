@@ -17,7 +17,8 @@ pub type Side = main | cut_off
 pub data Member { node: Node?, side: Side, is_from_churn: Bool }
 
 // A swap is lost halfway if its partner has acted on the request and the reply never arrives. It's
-// answered late if the reply reaches a node that has begun a later round, and so has given it up.
+// answered late if the reply reaches a node that has begun a later round or life, and so has given
+// it up.
 pub data SwapCounts {
   started: Size = 0,
   answered: Size = 0,
@@ -304,18 +305,20 @@ fn Cluster.deliver(edit self, message: Message) {
     identical(@members, old @members) and identical(@network, old @network)
   }
 
-  // A reply that reaches its node is late if that has begun a later round, and is else the answer.
+  // A reply that reaches its node is late if that has come back or begun a later round since, and
+  // is else the answer.
   spec is_reply_heard = message.kind == :reply
     and (old @members)[message.from].side == (old @members)[message.to].side
     and (old @members)[message.to].node is not none
-  spec is_late = (old @members)[message.to].node is some(asker) and asker.round() > message.round
+  spec is_late = (old @members)[message.to].node is some(asker)
+    and (asker.life != message.life or asker.round() > message.round)
   claim @swaps.answered == old @swaps.answered + if is_reply_heard and not is_late { 1 } else { 0 }
   claim @swaps.answered_late
     == old @swaps.answered_late + if is_reply_heard and is_late { 1 } else { 0 }
 
   if @is_same_side(message.from, message.to) and edit @members[message.to].node is some(recipient) {
     if message.kind == :reply {
-      if message.round < recipient.round() {
+      if message.life != recipient.life or message.round < recipient.round() {
         @swaps.answered_late += 1
       } else {
         @swaps.answered += 1

@@ -172,6 +172,7 @@ test "a message arrives only if its recipient is live, and by then on its sender
     kind,
     from: 0,
     to: 1,
+    life: 0,
     round: 0,
     contacts: [Contact { address: 2, age: 5 }],
   })

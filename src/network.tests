@@ -4,7 +4,7 @@ import ./node { Message }
 type Delay = Int where 1 <= it <= 30
 
 fn sent_at(tick: Int) -> Message {
-  Message { kind: :request, from: 0, to: 1, round: tick, contacts: [] }
+  Message { kind: :request, from: 0, to: 1, life: 0, round: tick, contacts: [] }
 }
 
 test "a message that isn't lost arrives once, within the longest delay" (

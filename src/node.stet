@@ -32,11 +32,12 @@ pub data Settings {
 pub type Kind = request | reply
 
 // A message also stands for its sender's own address, at age 0. `round` is the round in which the
-// swap began, by the clock of the node that began it.
+// swap began, by the clock of the node that began it, and `life` is the life that it was in.
 pub data Message {
   kind: Kind,
   from: Address,
   to: Address,
+  life: Size,
   round: Int,
   contacts: List<Contact>,
   sent_at: ProofOnly<Int> = proof_only(0),  // The network sets this to the true tick.
@@ -47,6 +48,7 @@ data Swap { partner: Address, round: Int, given: List<Address>, is_partner_silen
 
 pub type Node {
   pub readonly settings: Settings,
+  pub readonly life: Size,  // how many times it has come back, counting its rounds afresh each time
   pub readonly list: ContactList,
   pub readonly introducers: List<Address>,
   former_contacts: List<Address>,  // those retired for silence, with the latest last
@@ -69,6 +71,7 @@ pub type Node {
   claim every method {
     @list.owner == old @list.owner
       and @settings == old @settings
+      and @life == old @life
       and @introducers == old @introducers
   }
 
@@ -87,8 +90,9 @@ spec fn is_at_least(listed: [Contact], address: Address, age: Int) -> Bool {
   }
 }
 
-spec fn answers(message: Message, pending: Swap?) -> Bool {
+spec fn answers(message: Message, pending: Swap?, life: Size) -> Bool {
   message.kind == :reply
+    and message.life == life
     and pending is some(swap)
     and swap.partner == message.from
     and swap.round == message.round
@@ -109,14 +113,22 @@ spec fn sightings_in(
 }
 
 // `phase` is how far the node's clock is into its first round.
-pub fn Node.new(address: Address, settings: Settings, introducers: [Address], phase: Size) -> Node {
+pub fn Node.new(
+  address: Address,
+  settings: Settings,
+  introducers: [Address],
+  phase: Size,
+  life: Size = 0,
+) -> Node {
   require phase < ticks_per_round
   claim result.list.owner == address and result.list.contacts.is_empty()
   claim result.settings == settings and result.sightings.seen.is_empty()
   claim result.former_contacts.is_empty() and result.first_round == 1 and not result.is_introduced
+  claim result.life == life and result.ticks == phase and result.pending is none
 
   Node {
     settings,
+    life,
     list: ContactList(address, settings.list_limit, settings.max_age_rounds * ticks_per_round),
     introducers: introducers.filter(introducer => introducer != address),
     former_contacts: [],
@@ -235,6 +247,7 @@ pub fn Node.tick(edit self, edit rng: random.Rng) -> Message? {
   claim if @ticks % ticks_per_round == 0 and result is none { @pending is none }
   claim if result is some(request) {
     request.kind == :request
+      and request.life == @life
       and request.round == @ticks / ticks_per_round
       and @pending?.round == request.round
       and @pending?.given == request.contacts.map(contact => contact.address)
@@ -286,7 +299,14 @@ fn Node.start_swap(edit self, edit rng: random.Rng) -> Message? {
   // The node's own address takes the last place in the swap.
   offered = @list.pick(@settings.swap_size - 1, [partner], edit rng)
   @pending = Swap { partner, round: @round(), given: addresses_of(offered) }
-  Message { kind: :request, from: @list.owner, to: partner, round: @round(), contacts: offered }
+  Message {
+    kind: :request,
+    from: @list.owner,
+    to: partner,
+    life: @life,
+    round: @round(),
+    contacts: offered,
+  }
 }
 
 // Takes in a message, and returns the reply if it's a request.
@@ -310,12 +330,12 @@ pub fn Node.receive(edit self, message: Message, edit rng: random.Rng) -> Messag
 
   // A reply that's late or repeated costs the node no contact, and ends no swap. (If the longest
   // delay were past the age limit, which the command refuses, any message would retire its sender.)
-  spec is_late = message.kind == :reply and not answers(message, old @pending)
+  spec is_late = message.kind == :reply and not answers(message, old @pending, old @life)
   claim if is_late and @settings.max_delay_ticks <= @list.max_age {
     every before in old @list.contacts { @list.has(before.address) }
   }
 
-  claim (@pending is none) == (old @pending is none or answers(message, old @pending))
+  claim (@pending is none) == (old @pending is none or answers(message, old @pending, @life))
   claim if @pending is some(swap) {
     old @pending is some(before)
       and swap.partner == before.partner
@@ -364,6 +384,7 @@ pub fn Node.receive(edit self, message: Message, edit rng: random.Rng) -> Messag
   claim (result is not none) == (message.kind == :request)
   claim if result is some(reply) {
     reply.kind == :reply
+      and reply.life == message.life
       and reply.round == message.round
       and reply.from == @list.owner
       and reply.to == message.from
@@ -393,6 +414,7 @@ pub fn Node.receive(edit self, message: Message, edit rng: random.Rng) -> Messag
         kind: :reply,
         from: @list.owner,
         to: message.from,
+        life: message.life,
         round: message.round,
         contacts: offered,
       }
@@ -441,7 +463,7 @@ fn Node.promised(self) -> List<Address> {
 // fill free places.
 fn Node.finish_swap(edit self, reply: Message) -> List<Address>? {
   swap = try @pending
-  if swap.partner != reply.from or swap.round != reply.round { return none }
+  if reply.life != @life or swap.partner != reply.from or swap.round != reply.round { return none }
   @pending = none
   swap.given
 }

@@ -18,7 +18,7 @@ fn with_ages(listed: [Contact]) -> List<(Int, Int)> {
 }
 
 fn message(kind: Kind, from: Address, passed: List<Contact>, round: Int = 0) -> Message {
-  Message { kind, from, to: 0, round, contacts: passed }
+  Message { kind, from, to: 0, life: 0, round, contacts: passed }
 }
 
 fn Node.known(self) -> List<Address> { addresses_of(@list.contacts).sorted() }
@@ -189,6 +189,28 @@ test "a late reply isn't taken for the answer to a newer swap with the same part
   traded = [1, 2, 3, 8].filter(address => address != second.contacts[0].address)
   expect node.known() == traded
   expect node.pending is none
+}
+
+test "a reply to an earlier life isn't taken for an answer, though its partner and round match" (
+  seed: u32,
+) {
+  var rng = random.new(seed), node = Node(0, small, [9], 0, life: 1)
+  _ = node.receive(message(:request, 1, [contact(2, 20), contact(3, 5)]), edit rng)
+  request = node.next_request(edit rng) else panic("no request")
+  expect request is Message { to: 9, life: 1, round: 1, .. }
+
+  reply = message(:reply, 9, [contact(7, 0)], request.round)
+  _ = node.receive(reply, edit rng)
+  expect node.known() == [1, 2, 3] and node.pending is not none
+
+  _ = node.receive(Message { ..reply, life: 1 }, edit rng)
+  expect node.known().has(7) and node.pending is none
+}
+
+test "a reply names the life of the node that asked, and not of the one that answers" {
+  var rng = random.new(0), node = Node(0, small, [], 0, life: 1)
+  request = Message { ..message(:request, 7, []), life: 4 }
+  expect node.receive(request, edit rng)?.life == 4
 }
 
 test "a partner that has been heard from isn't retired, though its reply is lost" {
