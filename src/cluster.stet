@@ -13,8 +13,9 @@ const newcomer_rounds = 10
 // Every node is on the main side unless there's a split.
 pub type Side = main | cut_off
 
-// `node` is none once it has failed. Its side still decides where its last messages can go.
-pub data Member { node: Node?, side: Side, is_from_churn: Bool }
+// `node` is none while it's dead. Its side still decides where its last messages can go, and it
+// keeps that side and its phase if it comes back.
+pub data Member { node: Node?, side: Side, phase: Size, life: Size = 0, is_from_churn: Bool }
 
 // A swap is lost halfway if its partner has acted on the request and the reply never arrives. It's
 // answered late if the reply reaches a node that has begun a later round or life, and so has given
@@ -31,8 +32,9 @@ type FailureTicks = SpecMap<Address, Int>
 
 pub type Cluster {
   pub readonly settings: Settings,
-  pub readonly members: List<Member>,  // An address is an index here, and is never used again.
+  pub readonly members: List<Member>,  // An address is an index here, and never goes to another.
   pub readonly live: List<Address>,  // Loop over these, since in a long run most members are dead.
+  down: List<Address>,  // the dead that can come back, since churn didn't replace them
   cut_off: List<Address>,  // the members on that side, live or dead
   pub readonly network: Network,
   pub readonly round: Size,
@@ -59,14 +61,15 @@ pub type Cluster {
       }
     }
   }
-  // Exactly the dead have a tick of failure. It's in the past, and never changes.
+  // Exactly the dead have a tick of failure. It's in the past, and only coming back changes it.
   claim every address: Address {
     @failed_at.has(address) == (address < @members.size and @members[address].node is none)
   }
   claim every _, tick in @failed_at { tick <= @network.now }
   claim every method {
-    @settings == old @settings
-      and every address, tick in old @failed_at { @failed_at.get(address) == tick }
+    @settings == old @settings and every address, tick in old @failed_at {
+      @failed_at.get(address) == tick or (old @down).has(address) and not @failed_at.has(address)
+    }
   }
   // The nodes know their own addresses, and the network's real longest delay.
   claim every address, member in @members {
@@ -117,6 +120,7 @@ pub fn Cluster.new(settings: Settings, seed: Int) -> Cluster {
     settings,
     members: [],
     live: [],
+    down: [],
     cut_off: [],
     network: Network(settings.max_delay_ticks),
     round: 0,
@@ -164,6 +168,7 @@ pub fn Cluster.join(edit self, count: Size, is_from_churn: Bool = false) {
     @members.push(Member {
       node: Node(address, @settings, introducers, phase),
       side,
+      phase,
       is_from_churn,
     })
 
@@ -187,7 +192,9 @@ fn Cluster.choose(edit self, count: Size) -> List<Address> {
 pub fn Cluster.fail_nodes(edit self, share: Percent) -> List<Address> {
   claim every address in result { @failed_at.get(address) == @network.now }
 
-  @stop(@share_of_live(share))
+  failed = @stop(@share_of_live(share))
+  @down.extend(failed)
+  failed
 }
 
 // Stops this many live nodes for good, lets as many join, and returns the addresses that stopped.
@@ -214,6 +221,34 @@ fn Cluster.stop(edit self, count: Size) -> List<Address> {
 
   @live.retain(address => @members[address].node is not none)
   failed
+}
+
+// Brings back a share of the nodes that are down, rounded down, and returns their addresses.
+pub fn Cluster.revive(edit self, share: Percent) -> List<Address> {
+  returning = @rng.sample(@down, @down.size * share / 100).sorted()
+  if returning.is_empty() { return [] }
+
+  var live_by_side = Side.all.map(side => @live.filter(address => @members[address].side == side))
+  for address in returning {
+    // If nobody on its side is live, the live nodes are those of the other side.
+    edit neighbors = live_by_side[Int(@members[address].side)]
+    introducers = if neighbors.is_empty() {
+      @rng.sample(@live, introducer_count)
+    } else {
+      @rng.sample(neighbors, introducer_count)
+    }
+
+    neighbors.push(address)
+    edit member = @members[address]
+    member.life += 1
+    member.is_from_churn = false
+    member.node = Node(address, @settings, introducers, member.phase, member.life)
+    @live.push(address)
+    @failed_at = proof_only(@failed_at.without(address))
+  }
+
+  @down.retain(address => @members[address].node is none)
+  returning
 }
 
 // Cuts a share of the live nodes off from the rest, and returns how many that is.

@@ -9,6 +9,7 @@ type Event =
   | join(Small)
   | fail_nodes(Percent)
   | replace(Percent)
+  | revive(Percent)
   | split(Percent)
   | heal
   | loss(Percent)
@@ -81,6 +82,7 @@ test "whatever happens, lists keep their rules and a dead node looks as old as i
       :replace(share) => for address in cluster.replace(cluster.live.size * share / 100) {
         failed_at[address] = now
       }
+      :revive(share) => for address in cluster.revive(share) { _ = failed_at.swap_remove(address) }
       :split(share) => { _ = cluster.split(share) }
       :heal => cluster.heal()
       :loss(share) => cluster.set_loss(share)
@@ -289,4 +291,111 @@ test "a node that churn brought in is a newcomer for ten rounds, and one that jo
 
     cluster.run_round()
   }
+}
+
+test "a share of the nodes that are down comes back, and none that was replaced" (
+  seed: u32,
+  shares: [Percent; 3],
+) {
+  var cluster = Cluster(modest, seed), down = List<Address>(), replaced = List<Address>()
+  cluster.join(20)
+  for share in shares {
+    down += cluster.fail_nodes(50)
+    replaced += cluster.replace(cluster.live.size / 3)
+    revived = cluster.revive(share)
+    expect revived.size == down.size * share / 100 and revived.is_sorted()
+    expect revived.all(address => down.has(address) and not cluster.is_newcomer(address))
+    down.retain(address => not revived.has(address))
+    for address in 0..cluster.members.size {
+      is_dead = down.has(address) or replaced.has(address)
+      expect cluster.is_live(address) != is_dead
+      expect cluster.live.count(other => other == address) == if is_dead { 0 } else { 1 }
+    }
+  }
+}
+
+test "nodes that failed early and late are as likely to come back" {
+  var cluster = Cluster(modest, 9)
+  cluster.join(1000)
+  early = Set.of(cluster.fail_nodes(50))
+  _ = cluster.fail_nodes(100)
+  revived = cluster.revive(40)
+  expect 160 < revived.count(address => early.has(address)) < 240
+  expect 160 < revived.count(address => address < 500) < 240
+}
+
+test "a node that comes back keeps its side, and is introduced to it if anyone there is live" (
+  seed: u32,
+  cut_off: Percent,
+  failing: Percent,
+) {
+  var cluster = Cluster(modest, seed)
+  cluster.join(10)
+  _ = cluster.split(50)
+  down_before = cluster.fail_nodes(20)
+  cluster.heal()
+  _ = cluster.split(cut_off)
+  _ = cluster.fail_nodes(failing)
+  sides = cluster.members.map(member => member.side)
+  var earlier = copy cluster.live
+  for address in cluster.revive(100) {
+    expect cluster.members[address].side
+      == if down_before.has(address) { :main } else { sides[address] }
+    neighbors = earlier.filter(other => sides[other] == sides[address])
+    candidates = if neighbors.is_empty() { earlier } else { neighbors }
+    introducers = cluster.live_node(address).introducers
+    expect introducers.size == min(3, candidates.size)
+      and Set.of(introducers).size == introducers.size
+    expect introducers.all(introducer => candidates.has(introducer))
+    earlier.push(address)
+  }
+}
+
+// Lists each node's round after each tick of one round.
+fn Cluster.clocks_through_round(edit self) -> List<List<Int>> {
+  var clocks = List<List<Int>>()
+  for _ in 0..ticks_per_round {
+    @tick()
+    clocks.push(List.filled_by(@members.size, address => @live_node(Size(address)).round()))
+  }
+
+  clocks
+}
+
+test "a node that comes back knows nothing, and begins its first round at the same tick as before" {
+  var cluster = Cluster(modest, 10)
+  cluster.join(30)
+  first_clocks = cluster.clocks_through_round()
+  cluster.run(25)
+  _ = cluster.fail_nodes(100)
+  cluster.run(2)
+  for address in cluster.revive(100) {
+    expect cluster.contacts_of(address).is_empty()
+    expect cluster.live_node(address).estimate() == :not_yet(0)
+  }
+
+  expect cluster.clocks_through_round() == first_clocks
+}
+
+// The nodes restart in their first rounds, so old and new swaps share partners and round numbers.
+test "a reply is late if its swap began before its node failed, however quickly it comes" (
+  seed: u32,
+  max_delay_ticks: Delay,
+  restarts: Small,
+) {
+  var cluster = Cluster(Settings { ..modest, max_delay_ticks }, seed)
+  cluster.join(6)
+  for _ in 0..restarts {
+    cluster.run_round()
+    _ = cluster.fail_nodes(100)
+    _ = cluster.revive(100)
+  }
+
+  // Every message that's now on its way belongs to an earlier self. Nothing is lost.
+  before = cluster.swaps
+  earlier_swaps = cluster.swaps_with(:request).size + cluster.swaps_with(:reply).size
+  cluster.run(6)
+  expect cluster.swaps.lost_outbound == 0 and cluster.swaps.lost_halfway == 0
+  late = cluster.swaps.answered_late - before.answered_late
+  expect if max_delay_ticks <= 4 { late == earlier_swaps } else { late >= earlier_swaps }
 }

@@ -208,6 +208,7 @@ type Event =
   | join(Few)
   | fail_nodes(Percent)
   | replace(Percent)
+  | revive(Percent)
   | split(Percent)
   | heal
   | loss(Percent)
@@ -231,6 +232,7 @@ test "each side's survey matches a plain recount of its nodes" (
       :join(count) => whole.join(count)
       :fail_nodes(share) => { _ = whole.fail_nodes(share) }
       :replace(share) => { _ = whole.replace(whole.live.size * share / 100) }
+      :revive(share) => { _ = whole.revive(share) }
       :split(share) => { _ = whole.split(share) }
       :heal => whole.heal()
       :loss(share) => whole.set_loss(share)
