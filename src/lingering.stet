@@ -5,8 +5,15 @@ import ./contacts { Address }
 pub type Cause = failure | churn
 
 // What became of one step's addresses. `lasted` has the number of rounds that each one took to go,
-// shortest first, and leaves out those that are still about.
-pub data Outcome { cause: Cause = :failure, round: Int, failed: Int = 0, lasted: List<Int> = [] }
+// shortest first, and leaves out those that are still about, or whose nodes came back before they
+// went.
+pub data Outcome {
+  cause: Cause = :failure,
+  round: Int,
+  failed: Int = 0,
+  lasted: List<Int> = [],
+  back_in_use: Int = 0,
+}
 
 // When an address's node failed, and which of the outcomes counts it.
 data Death { round: Int, outcome: Int }
@@ -43,6 +50,14 @@ fn Lingering.add_deaths(edit self, addresses: [Address], outcome: Int, whole: Cl
   @so_far[outcome].failed += addresses.size
   for address in addresses { @remaining[address] = Death { round: whole.round, outcome } }
   @observe(whole)
+}
+
+// Stops following the addresses of nodes that came back. One that had already gone stays counted
+// so.
+pub fn Lingering.note_revived(edit self, addresses: [Address]) {
+  for address in addresses {
+    if @remaining.swap_remove(address) is some(death) { @so_far[death.outcome].back_in_use += 1 }
+  }
 }
 
 // Call this after each round. A copy in a message counts, since it may yet land in a list.

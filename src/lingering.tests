@@ -4,7 +4,16 @@ import ./network { Percent }
 import ./node { Settings }
 
 type Rounds = Int where 0 <= it <= 12
-type Event = join | fail_nodes(Percent) | churn | replace(Percent) | loss(Percent) | run
+
+type Event =
+  | join
+  | fail_nodes(Percent)
+  | churn
+  | replace(Percent)
+  | revive(Percent)
+  | loss(Percent)
+  | run
+
 type Events = List<Event> where it.size <= 24
 
 const settings = Settings {
@@ -56,7 +65,7 @@ test "each address lasts until the first round in which it's nowhere" (
 
 // A plain record of one step, with each address that it stopped and the round in which it did.
 data Followed { cause: Cause, round: Int, stopped: List<Stopped> = [] }
-data Stopped { address: Address, round: Int, gone_in: Int? = none }
+data Stopped { address: Address, round: Int, gone_in: Int? = none, is_back: Bool = false }
 
 fn stopped_now(addresses: [Address], whole: Cluster) -> List<Stopped> {
   addresses.map(address => Stopped { address, round: whole.round })
@@ -64,8 +73,10 @@ fn stopped_now(addresses: [Address], whole: Cluster) -> List<Stopped> {
 
 fn Followed.search(edit self, whole: Cluster) {
   for edit one in @stopped {
+    if whole.is_live(one.address) { one.is_back = true }
+    if one.is_back { continue }
     if is_anywhere(one.address, whole) {
-      expect one.gone_in is none  // An address that's gone never comes back.
+      expect one.gone_in is none  // An address that's gone never comes back while its node is dead.
     } else if one.gone_in is none {
       one.gone_in = whole.round
     }
@@ -74,10 +85,11 @@ fn Followed.search(edit self, whole: Cluster) {
 
 fn Followed.outcome(self) -> Outcome {
   lasted = @stopped.filter_map(one => one.gone_in.map(round => round - one.round)).sorted()
-  Outcome { cause: @cause, round: @round, failed: @stopped.size, lasted }
+  back_in_use = @stopped.count(one => one.is_back and one.gone_in is none)
+  Outcome { cause: @cause, round: @round, failed: @stopped.size, lasted, back_in_use }
 }
 
-test "failures and churn that overlap are each followed until their addresses are nowhere" (
+test "failures and churn that overlap are each followed until their addresses are nowhere or back" (
   seed: u32,
   events: Events,
 ) {
@@ -100,6 +112,7 @@ test "failures and churn that overlap are each followed until their addresses ar
           stopped: stopped_now(failed, whole),
         })
       }
+      :revive(share) => lingering.note_revived(whole.revive(share))
       :churn => {
         lingering.begin_churn(whole)
         steps.push(Followed { cause: :churn, round: whole.round })

@@ -75,7 +75,8 @@ pub fn linger_line(outcome: Outcome) -> Text {
     }
   }
 
-  remaining = outcome.failed - outcome.lasted.size
+  if outcome.back_in_use > 0 { parts.push("{outcome.back_in_use} back in use") }
+  remaining = outcome.failed - outcome.lasted.size - outcome.back_in_use
   if remaining > 0 { parts.push("{remaining} still lingering at the end") }
   fate = match outcome.cause {
     :failure => "failed at"

@@ -38,6 +38,13 @@ test "addresses that are still about aren't reported as gone" {
     .ends_with("half gone after 5 rounds, 90% gone after 9 rounds, all gone after 10 rounds")
 }
 
+test "addresses that are back in use are neither gone nor lingering" {
+  expect linger_line(Outcome { round: 3, failed: 10, lasted: [1, 2, 3, 4, 5, 6], back_in_use: 3 })
+    .ends_with(": half gone after 5 rounds, 3 back in use, 1 still lingering at the end")
+  expect linger_line(Outcome { round: 3, failed: 4, lasted: [1], back_in_use: 3 })
+    .ends_with(": 3 back in use")
+}
+
 expect linger_line(Outcome { cause: :churn, round: 7, failed: 1 })
   == "Addresses of 1 node that churn replaced from round 7: 1 still lingering at the end"
 
