@@ -10,7 +10,8 @@ import ./simulation
 // Simulates nodes that swap short lists of contacts, and reports how evenly nodes are known, how
 // long dead addresses linger and how far the estimates of the cluster's size miss.
 data Options {
-  // join:N, run:ROUNDS, fail:P%, churn:P%, split:P%, heal, loss:P% or show:NODE (default: a tour)
+  // join:N, run:ROUNDS, fail:P%, revive:P%, churn:P%, split:P%, heal, loss:P% or show:NODE
+  // (default: a tour of most of them)
   steps: List<Text>,
   contacts: Positive = 20,  // the most contacts in a list
   swap: Positive?,  // the most addresses sent each way in a swap (default: a third of a list)

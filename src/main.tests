@@ -216,3 +216,14 @@ test "a bad rate, or a node that churn won't have brought in, is refused" with s
     )
   })
 }
+
+test "the help and the refusal of an unknown step name every step" with scenarios {
+  with_tool(() => {
+    for name in [
+      "join:", "run:", "fail:", "revive:", "churn:", "split:", "heal", "loss:", "show:",
+    ] {
+      expect run_command("--help").stdout.contains(name)
+      expect run_command("restart:5%").stderr.contains(name)
+    }
+  })
+}

@@ -10,6 +10,7 @@ pub type Step =
   | join(count: Positive)
   | run(rounds: Positive)
   | fail_nodes(Percent)
+  | revive(Percent)
   | churn(Rate)
   | split(Share)
   | heal
@@ -17,7 +18,7 @@ pub type Step =
   | show(Address)
 
 pub table Problem | message: Str {
-  unknown         | "expected join:N, run:N, fail:P%, churn:P%, split:P%, heal, loss:P% or show:NODE"
+  unknown         | "expected join:N, run:N, fail:P%, revive:P%, churn:P%, split:P%, heal, loss:P% or show:NODE"
   bad_count       | "expected a number from 1 to 1000000000"
   bad_percent     | "expected a whole percentage from 0% to 100%"
   bad_rate        | "expected a percentage from 0% to 100%, with up to three digits after a point"
@@ -53,6 +54,7 @@ fn parse_step(word: Str) -> Step {
     "join" => :join(parse_count(value) else fail Problem.bad_count)
     "run" => :run(parse_count(value) else fail Problem.bad_count)
     "fail" => :fail_nodes(parse_percent(value) else fail Problem.bad_percent)
+    "revive" => :revive(parse_percent(value) else fail Problem.bad_percent)
     "churn" => :churn(parse_rate(value) else fail Problem.bad_rate)
     "split" => :split(parse_share(value) else fail Problem.bad_share)
     "loss" => :loss(parse_percent(value) else fail Problem.bad_percent)
@@ -84,7 +86,13 @@ fn parse_rate(text: Str) -> Rate? {
 }
 
 // What the steps so far have done, as far as it decides which may come next.
-data Progress { joined: i128 = 0, live: Size = 0, churn: Churn = Churn(0), is_split: Bool = false }
+data Progress {
+  joined: i128 = 0,
+  live: Size = 0,
+  down: Size = 0,
+  churn: Churn = Churn(0),
+  is_split: Bool = false,
+}
 
 fn Progress.apply(edit self, step: Step) {
   match step {
@@ -93,7 +101,16 @@ fn Progress.apply(edit self, step: Step) {
       @live += count
     }
     :run(rounds) => @joined += @churn.advance(@live, rounds)
-    :fail_nodes(share) => @live -= @live * share / 100
+    :fail_nodes(share) => {
+      failed = @live * share / 100
+      @live -= failed
+      @down += failed
+    }
+    :revive(share) => {
+      revived = @down * share / 100
+      @down -= revived
+      @live += revived
+    }
     :churn(rate) => @churn = Churn(rate)
     :split(_) if @is_split => fail Problem.already_split
     :split(_) => @is_split = true

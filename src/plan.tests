@@ -7,8 +7,17 @@ fn refusal(line: Str) -> (Int, Problem)? {
 }
 
 test "every kind of step is read" {
-  expect parse_line("join:10 loss:0% run:5 fail:100% split:99% heal show:9")
-    == [:join(10), :loss(0), :run(5), :fail_nodes(100), :split(99), :heal, :show(9)]
+  expect parse_line("join:10 loss:0% run:5 fail:100% split:99% heal show:9 revive:5% churn:5%") == [
+    :join(10),
+    :loss(0),
+    :run(5),
+    :fail_nodes(100),
+    :split(99),
+    :heal,
+    :show(9),
+    :revive(5),
+    :churn(5),
+  ]
 }
 
 test "a rate of churn is read exactly" {
@@ -47,6 +56,7 @@ test "show counts the nodes that churn will have brought in" {
     ("join:1 churn:25% run:3 run:5", 2),
     ("join:1 churn:25% run:3 churn:25% run:7", 1),
     ("join:9 churn:100% fail:50% run:2 join:1 run:1", 25),
+    ("join:10 fail:90% revive:50% revive:50% churn:100% run:1 revive:100% run:1", 26),
     ("join:1000000000 churn:0.001% run:1000000000", 10_000_999_999_999),
   )
   expect refusal("{steps} show:{last}") is none
@@ -68,6 +78,9 @@ test refusal {
   "run:99999999999999999999"       => (1, :bad_count)
   "fail:50"                        => (1, :bad_percent)
   "loss:101%"                      => (1, :bad_percent)
+  "revive:0% revive:100%"          => none
+  "revive:101%"                    => (1, :bad_percent)
+  "revive:12.5%"                   => (1, :bad_percent)
   "loss:%"                         => (1, :bad_percent)
   "split:0%"                       => (1, :bad_share)
   "split:100%"                     => (1, :bad_share)

@@ -30,6 +30,11 @@ pub fn run(steps: [Step], settings: Settings, seed: Int, row_every: Positive, pr
         print("-- {report.nodes(failed.size)} failed")
         lingering.follow(failed, whole)
       }
+      :revive(share) => {
+        revived = whole.revive(share)
+        print("-- {report.nodes(revived.size)} came back")
+        lingering.note_revived(revived)
+      }
       :churn(rate) => {
         churn = Churn(rate)
         lingering.begin_churn(whole)

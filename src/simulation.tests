@@ -9,6 +9,7 @@ type Event =
   | join(Few)
   | run(Few)
   | fail_nodes(Percent)
+  | revive(Percent)
   | churn(Rate)
   | split_or_heal(Share)
   | loss(Percent)
@@ -34,6 +35,7 @@ fn plan_of(events: [Event]) -> List<Step> {
       :join(count) => :join(count)
       :run(rounds) => :run(rounds)
       :fail_nodes(share) => :fail_nodes(share)
+      :revive(share) => :revive(share)
       :churn(rate) => :churn(rate)
       :split_or_heal(share) => if is_split { :heal } else { :split(share) }
       :loss(share) => :loss(share)
@@ -88,6 +90,12 @@ fn retold(steps: [Step], seed: Int, row_every: Int) -> List<Text> {
         lingering.follow(failed, twin)
         lines.push("-- {report.nodes(failed.size)} failed")
       }
+      :revive(share) => {
+        _ = twin.revive(share)
+        revived = twin.live.filter(address => not live.has(address))
+        lingering.note_revived(revived)
+        lines.push("-- {report.nodes(revived.size)} came back")
+      }
       :churn(rate) => {
         churn_rate = rate
         tally = 0
@@ -127,4 +135,43 @@ test "the report tells what happened, with the right round and side on each row"
   var printed = List<Text>()
   run(steps, settings, seed, row_every, line => printed.push(line))
   expect printed == retold(steps, seed, row_every)
+}
+
+fn word_of(step: Step) -> Text {
+  match step {
+    :join(count) => "join:{count}"
+    :run(rounds) => "run:{rounds}"
+    :fail_nodes(share) => "fail:{share}%"
+    :revive(share) => "revive:{share}%"
+    :churn(rate) => "churn:{rate}%"
+    :split(share) => "split:{share}%"
+    :heal => "heal"
+    :loss(share) => "loss:{share}%"
+    :show(address) => "show:{address}"
+  }
+}
+
+fn is_accepted(steps: [Step]) -> Bool {
+  _ = plan.parse(steps.map(step => word_of(step))) catch _ { return false }
+  true
+}
+
+test "a plan may show the last node that joins when it runs, and no later one" (
+  seed: u32,
+  rate: Rate,
+  events: Events,
+) {
+  steps = plan_of([Event.churn(rate)] + events + [:run(2)])
+
+  // Churn brings in a node for each one that the report says it replaced.
+  var joined = 0
+  run(steps, settings, seed, 100, line => {
+    if line.contains("that churn replaced") {
+      joined += line.words().list()[2].replace(",", "").to_int() else panic("no count")
+    }
+  })
+
+  joined += steps.sum(step => if step is :join(count) { count } else { 0 })
+  expect is_accepted(steps + [:show(Size(joined - 1))])
+  expect not is_accepted(steps + [:show(Size(joined))])
 }

@@ -12,7 +12,7 @@ repeated() { yes "$1" | head -n 20000; }
 
 # No kind of step, and no part of the report, goes through all the nodes that have ever failed.
 for steps in 'run:1' 'join:1 fail:10%' 'join:1 run:1 fail:10%' 'split:50% run:1 heal' \
-  'loss:5% show:0 show:500000'; do
+  'loss:5% show:0 show:500000' 'revive:0%'; do
   expect_quick "$steps, after many failures" join:500000 fail:100% join:10 $(repeated "$steps")
 done
 
