@@ -227,3 +227,87 @@ test "the help and the refusal of an unknown step name every step" with scenario
     }
   })
 }
+
+test "a node that comes back after its address has gone leaves the lingering line as it was"
+    with scenarios {
+  with_tool(() => {
+    expect report_of("--delay 1 join:2 run:10 fail:50% run:10 revive:100% run:10") == [
+      "-- 2 nodes joined",
+      "10 all 2 1 1 1.0 1 0.0 0% 0% 0% - - -",
+      "-- 1 node failed",
+      "20 all 1 1 0 0.0 0 0.0 - - 0% - - -",
+      "-- 1 node came back",
+      "30 all 2 1 1 1.0 1 0.0 0% 0% 0% - - -",
+      "",
+      "Addresses of 1 node that failed at round 10: half gone after 2 rounds, "
+        + "90% gone after 2 rounds, all gone after 2 rounds",
+      "Swaps: 49 started, 39 answered, 0 answered late, 10 lost outbound, "
+        + "0 lost halfway, 0 under way",
+    ]
+  })
+}
+
+test "replies to the swaps that a pair began before it failed are late, however short the delay"
+    with scenarios {
+  with_tool(() => {
+    expect report_of("--seed 2 --delay 1 join:2 run:10 fail:100% revive:100% show:0 run:10") == [
+      "-- 2 nodes joined",
+      "10 all 2 1 1 1.0 1 0.0 0% 0% 0% - - -",
+      "-- 2 nodes failed",
+      "-- 2 nodes came back",
+      "-- node 0 has no estimate yet (0 of 10 repeats), and knows nobody",
+      "20 all 2 1 1 1.0 1 0.0 0% 0% 0% - - -",
+      "",
+      "Addresses of 2 nodes that failed at round 10: 2 back in use",
+      "Swaps: 39 started, 35 answered, 2 answered late, 0 lost outbound, "
+        + "0 lost halfway, 2 under way",
+    ]
+  })
+}
+
+test "a revival is rounded down, and a node that fails again is timed afresh" with scenarios {
+  with_tool(() => {
+    expect report_of(
+      "--delay 1 join:2 run:10 fail:50% revive:50% revive:100% run:10 fail:100% run:10"
+    )
+      == [
+        "-- 2 nodes joined",
+        "10 all 2 1 1 1.0 1 0.0 0% 0% 0% - - -",
+        "-- 1 node failed",
+        "-- 0 nodes came back",
+        "-- 1 node came back",
+        "20 all 2 1 1 1.0 1 0.0 0% 0% 0% - - -",
+        "-- 2 nodes failed",
+        "30 all 0 0 - - - - - - - - - -",
+        "",
+        "Addresses of 1 node that failed at round 10: 1 back in use",
+        "Addresses of 2 nodes that failed at round 20: half gone after 0 rounds, "
+          + "90% gone after 0 rounds, all gone after 0 rounds",
+        "Swaps: 39 started, 39 answered, 0 answered late, 0 lost outbound, "
+          + "0 lost halfway, 0 under way",
+      ]
+  })
+}
+
+test "nodes that come back during a split keep their sides, and find each other once it heals"
+    with scenarios {
+  with_tool(() => {
+    expect report_of("--delay 1 join:2 run:10 split:50% fail:100% revive:100% run:10 heal run:10")
+      == [
+        "-- 2 nodes joined",
+        "10 all 2 1 1 1.0 1 0.0 0% 0% 0% - - -",
+        "-- the network split, with 1 node on side B",
+        "-- 2 nodes failed",
+        "-- 2 nodes came back",
+        "20 A 1 1 0 0.0 0 0.0 - - 0% - - -",
+        "20 B 1 1 0 0.0 0 0.0 - - 0% - - -",
+        "-- the split healed",
+        "30 all 2 1 1 1.0 1 0.0 0% 0% 0% - - -",
+        "",
+        "Addresses of 2 nodes that failed at round 10: half gone after 0 rounds, "
+          + "90% gone after 0 rounds, all gone after 0 rounds",
+        "Swaps: 48 started, 38 answered, 0 answered late, 10 lost outbound, "
+          + "0 lost halfway, 0 under way",
+      ]
+  })
+}
