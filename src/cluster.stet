@@ -71,6 +71,12 @@ pub type Cluster {
       @failed_at.get(address) == tick or (old @down).has(address) and not @failed_at.has(address)
     }
   }
+  // A node that's dead for good, and not just down, stays so.
+  claim every method {
+    every address in 0..old @members.size {
+      if (old self).is_dead_for_good(address) { @is_dead_for_good(address) }
+    }
+  }
   // The nodes know their own addresses, and the network's real longest delay.
   claim every address, member in @members {
     if member.node is some(running) {
@@ -78,11 +84,13 @@ pub type Cluster {
     }
   }
   claim @network.max_delay_ticks == @settings.max_delay_ticks
-  // The two lists of addresses agree with the members.
+  // The lists of addresses agree with the members.
   claim every address: Address {
     @live.has(address) == (address < @members.size and @members[address].node is not none)
   }
   claim @live.all_distinct(address => address)
+  claim every address in @down { address < @members.size and @members[address].node is none }
+  claim @down.all_distinct(address => address)
   claim every address: Address {
     @cut_off.has(address) == (address < @members.size and @members[address].side == :cut_off)
   }
@@ -93,6 +101,10 @@ pub type Cluster {
 spec fn Cluster.uncounted_swaps(self) -> Int {
   ended = @swaps.answered + @swaps.answered_late + @swaps.lost_outbound + @swaps.lost_halfway
   @swaps.started - ended - @network.in_flight()
+}
+
+spec fn Cluster.is_dead_for_good(self, address: Address) -> Bool {
+  address < @members.size and @members[address].node is none and not @down.has(address)
 }
 
 // Says that a node hadn't failed before this tick.
@@ -157,7 +169,7 @@ spec fn is_with_introducer(members: [Member], address: Int) -> Bool {
 // Each new node is introduced to live nodes that came before it, and starts on the first one's
 // side.
 pub fn Cluster.join(edit self, count: Size, is_from_churn: Bool = false) {
-  claim @members.size == old @members.size + count
+  claim @members.size == old @members.size + count and @live.size == old @live.size + count
   claim every address in old @members.size..@members.size { is_with_introducer(@members, address) }
 
   for _ in 0..count {
@@ -183,6 +195,7 @@ fn Cluster.share_of_live(self, share: Percent) -> Size { @live.size * share / 10
 // Chooses live nodes at random.
 fn Cluster.choose(edit self, count: Size) -> List<Address> {
   claim every address in result { address < @members.size and @is_live(address) }
+  claim result.size == min(count, @live.size) and result.all_distinct(address => address)
   claim identical(self, Cluster { ..old self, rng: @rng })
 
   @rng.sample(@live, count)
@@ -191,6 +204,7 @@ fn Cluster.choose(edit self, count: Size) -> List<Address> {
 // Stops a share of the live nodes without warning, and returns their addresses.
 pub fn Cluster.fail_nodes(edit self, share: Percent) -> List<Address> {
   claim every address in result { @failed_at.get(address) == @network.now }
+  claim @down == old @down + result
 
   failed = @stop(@share_of_live(share))
   @down.extend(failed)
@@ -200,6 +214,13 @@ pub fn Cluster.fail_nodes(edit self, share: Percent) -> List<Address> {
 // Stops this many live nodes for good, lets as many join, and returns the addresses that stopped.
 pub fn Cluster.replace(edit self, count: Size) -> List<Address> {
   require count <= @live.size
+  claim @live.size == old @live.size
+  claim result.size == count and @members.size == old @members.size + count
+  claim every address in result {
+    (old @live).has(address)
+      and @is_dead_for_good(address)
+      and @failed_at.get(address) == @network.now
+  }
 
   replaced = @stop(count)
   @join(count, is_from_churn: true)
@@ -208,23 +229,44 @@ pub fn Cluster.replace(edit self, count: Size) -> List<Address> {
 
 fn Cluster.stop(edit self, count: Size) -> List<Address> {
   claim every address in result { @failed_at.get(address) == @network.now }
+  claim result.size == min(count, old @live.size) and @live.size == old @live.size - result.size
+  claim result.all_distinct(address => address)
+    and every address in result { (old @live).has(address) }
 
   failed = @choose(count)
-  for address in failed {
+  for at, address in failed {
     // No time passes, and the earlier failures keep their ticks.
     invariant @settings == old @settings and @network.now == old @network.now
     invariant every other, tick in old @failed_at { @failed_at.get(other) == tick }
+    invariant every other in @live { (@members[other].node is none) == failed[..at].has(other) }
 
     @members[address].node = none
     @failed_at = proof_only(@failed_at.with_entry(address, @network.now))
   }
 
+  proof removal_takes_as_many(@live, failed)
+  prove every address in @live { (@members[address].node is none) == failed.has(address) }
+  prove @live.filter(address => @members[address].node is not none)
+    == @live.filter(address => not failed.has(address))
   @live.retain(address => @members[address].node is not none)
   failed
 }
 
+proof fn removal_takes_as_many(addresses: [Address], removed: [Address]) {
+  require addresses.all_distinct(address => address) and removed.all_distinct(address => address)
+  require every address in removed { addresses.has(address) }
+  claim addresses.filter(address => not removed.has(address)).size == addresses.size - removed.size
+
+  found = addresses.filter(address => removed.has(address))
+  pigeonhole(found, address => address, removed)
+  pigeonhole(removed, address => address, found)
+}
+
 // Brings back a share of the nodes that are down, rounded down, and returns their addresses.
 pub fn Cluster.revive(edit self, share: Percent) -> List<Address> {
+  claim result.size == old @down.size * share / 100 and result.all_distinct(address => address)
+  claim every address in result { (old @down).has(address) and @live.has(address) }
+
   returning = @rng.sample(@down, @down.size * share / 100).sorted()
   if returning.is_empty() { return [] }
 
@@ -277,6 +319,7 @@ pub fn Cluster.set_loss(edit self, loss: Percent) { @network.loss = loss }
 
 pub fn Cluster.run_round(edit self) {
   claim @network.now == old @network.now + ticks_per_round
+  claim @live == old @live
 
   for _ in 0..ticks_per_round { @tick() }
   @round += 1
