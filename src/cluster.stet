@@ -77,10 +77,24 @@ pub type Cluster {
       if (old self).is_dead_for_good(address) { @is_dead_for_good(address) }
     }
   }
-  // The nodes know their own addresses, and the network's real longest delay.
+  // No life is used twice, so no swap of a node's earlier self can pass for one of its own.
+  claim every message: Message {
+    if @network.holds(message) { names_known_life(message, @members) }
+  }
+  claim every method {
+    @members.size >= old @members.size and every address, before in old @members {
+      @members[address].life >= before.life
+        and (@members[address].life > before.life
+          or before.node is not none
+          or @members[address].node is none)
+    }
+  }
+  // The nodes know their own addresses and lives, and the network's real longest delay.
   claim every address, member in @members {
     if member.node is some(running) {
-      running.list.owner == address and running.settings == @settings
+      running.list.owner == address
+        and running.life == member.life
+        and running.settings == @settings
     }
   }
   claim @network.max_delay_ticks == @settings.max_delay_ticks
@@ -105,6 +119,16 @@ spec fn Cluster.uncounted_swaps(self) -> Int {
 
 spec fn Cluster.is_dead_for_good(self, address: Address) -> Bool {
   address < @members.size and @members[address].node is none and not @down.has(address)
+}
+
+// Returns the node that began a message's swap.
+spec fn asker_of(message: Message) -> Address {
+  if message.kind == :request { message.from } else { message.to }
+}
+
+// Says that a message names its asker's present life or an earlier one.
+spec fn names_known_life(message: Message, members: [Member]) -> Bool {
+  members.get(asker_of(message)) is some(asker) and message.life <= asker.life
 }
 
 // Says that a node hadn't failed before this tick.
@@ -267,6 +291,13 @@ pub fn Cluster.revive(edit self, share: Percent) -> List<Address> {
   claim result.size == old @down.size * share / 100 and result.all_distinct(address => address)
   claim every address in result { (old @down).has(address) and @live.has(address) }
 
+  // Every swap of theirs that's under way is from an earlier life, and so will get no answer.
+  claim every message: Message {
+    if @network.holds(message) and result.has(asker_of(message)) {
+      @members[asker_of(message)].node is some(asker) and message.life < asker.life
+    }
+  }
+
   returning = @rng.sample(@down, @down.size * share / 100).sorted()
   if returning.is_empty() { return [] }
 
@@ -344,6 +375,7 @@ fn Cluster.tick(edit self) {
     }
 
     invariant every request in requests { is_truthful(request, @network.now, @failed_at) }
+    invariant every request in requests { names_known_life(request, @members) }
 
     edit running = @members[address].node else panic("a live address has a node")
     if running.tick(edit @rng) is some(request) { requests.push(request) }
@@ -366,6 +398,7 @@ fn Cluster.tick(edit self) {
 
 fn Cluster.send(edit self, take message: Message) {
   proved require is_truthful(message, @network.now, @failed_at)
+  proved require names_known_life(message, @members)
   claim @uncounted_swaps() == old @uncounted_swaps() - 1
 
   kind = message.kind
@@ -375,6 +408,7 @@ fn Cluster.send(edit self, take message: Message) {
 fn Cluster.deliver(edit self, message: Message) {
   proved require 0 <= @network.now - message.sent_at <= @settings.max_delay_ticks
   proved require is_truthful(message, message.sent_at, @failed_at)
+  proved require names_known_life(message, @members)
   claim @uncounted_swaps() == old @uncounted_swaps() - 1
 
   // A message of either kind that meets a split or a dead node changes no node, and isn't answered.
