@@ -83,4 +83,4 @@ None.
   `--max-age 1` breaks the cluster into islands, `--swap 1` gives next to no estimates, and a
   `--swap` as large as `--contacts` makes them about a quarter too low.
 - Counts and settings go up to a billion, which keeps the arithmetic on ticks in range. Nothing checks
-  that the nodes will fit in memory, at about 12 KB each.
+  that the nodes will fit in memory, at about 12 KB each while live, and 300 bytes once dead.

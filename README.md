@@ -24,10 +24,14 @@ with exit code 2 before anything runs.
 | `join:N` | N nodes join. Nodes are numbered from 0 |
 | `run:N` | N rounds pass |
 | `fail:P%` | That share of the live nodes stops without warning |
+| `revive:P%` | That share of the nodes that `fail` stopped, and that are still down, comes back |
+| `churn:P%` | Until the next `churn`, new nodes replace that share of the live ones before each round |
 | `split:P%` | That share, side B, is cut off from the rest, side A |
 | `heal` | The split ends |
 | `loss:P%` | From now on, the network loses that share of messages |
 | `show:NODE` | Prints a node's estimate, and its contacts with their ages in rounds |
+
+A percentage is whole, except that `churn`'s may have up to three digits after a point.
 
 ```
 $ tmp/shuffle --every 20 join:1000 run:40 fail:50% run:60 split:30% run:60 heal run:60
@@ -56,16 +60,19 @@ Addresses of 500 nodes that failed at round 40: half gone after 28 rounds, 90% g
 Swaps: 129999 started, 113615 answered, 0 answered late, 16002 lost outbound, 187 lost halfway, 195 under way
 ```
 
-- **islands** counts the groups of nodes that have no contact between them.
+- **islands** counts the groups of nodes that have no contact between them. It leaves out a group
+  made only of *newcomers*, the nodes that churn brought in and that haven't yet run ten rounds.
 - **known by** is how many lists on its side hold each live node. A smaller standard deviation,
   `sd`, is more even. Lists of 20 that were drawn at random would give about 4.5.
 - **contacts** gives the shares of all contacts that are dead, or live but across the split.
 - **estimates** gives the share of nodes that have one, and their median. `miss` is the median
   distance from `live`, and `miss90` the 90th percentile. All three interpolate between neighbors.
-- A dead address is **gone** when no list and no message holds it.
+- A dead address is **gone** when no list and no message holds it. If its node comes back first, it's
+  **back in use**, and never counts as gone. "Half", "90%" and "all" are of all that failed.
 - A swap is **lost halfway** when the partner acted on it and the reply never arrived. It's
   **answered late** when the reply reaches a node that has begun a later round, even at that very
-  tick, and **answered** when it comes sooner. No reply is late with a `--delay` of 4 or less.
+  tick, or has failed and come back. It's **answered** when the reply comes sooner. Unless nodes come
+  back, no reply is late with a `--delay` of 4 or less.
 
 An estimate rests on the last `--memory` rounds, so it trails a join by that long. It trails a
 failure or a split by up to `--max-age` rounds more, since the lost addresses are still passed on.
@@ -74,6 +81,38 @@ With the other defaults, a memory of 30 suits up to about 5,000 nodes. At 10,000
 estimate, and those that do were lucky in their repeats and guess low, so raise it. Each row recounts
 every sighting, so with a memory in the thousands, raise `--every` too. A run of 100,000 nodes for
 100 rounds takes about 50 seconds and 1.2 GB.
+
+### Nodes that come and go
+
+Churn carries fractions of a node over to the next round, so 0.25% of 1,000 is two and three in turn.
+A node that it replaces never returns. One that `revive` brings back keeps its number and its side of
+any split, and remembers nothing.
+
+```
+$ tmp/shuffle --every 20 join:1000 run:40 churn:0.25% run:60 fail:20% run:20 revive:25% run:60
+                           ------- known by ------ --- contacts -- ---------- estimates ----------
+round side    live islands  least  mean most    sd    dead cut-off    have  median    miss  miss90
+-- 1,000 nodes joined
+   20  all    1000       1     10  20.0   38   3.7      0%      0%   38.0%     919   16.5%   41.0%
+   40  all    1000       1     13  20.0   29   2.6      0%      0%    100%    1021    8.1%   20.9%
+-- churn now replaces 0.25% of nodes each round
+   60  all    1000       1      1  19.4   30   3.8    2.6%      0%   95.3%    1031    8.1%   20.9%
+   80  all    1000       1      0  19.3   28   3.8    2.8%      0%   93.5%    1058    9.3%   23.8%
+  100  all    1000       1      0  19.3   31   3.9    2.9%      0%   93.4%    1048    8.9%   24.5%
+-- 200 nodes failed
+  120  all     800       1      0  18.4   35   4.5    7.0%      0%   92.8%    1043   30.4%   57.7%
+-- 50 nodes came back
+  140  all     850       1      0  19.4   33   4.1    2.7%      0%   88.5%     905    9.8%   26.8%
+  160  all     850       1      1  19.4   36   3.9    2.7%      0%   93.9%     905    9.1%   23.4%
+  180  all     850       1      1  19.4   29   3.9    2.8%      0%   93.9%     892    8.4%   25.1%
+
+Addresses of 317 nodes that churn replaced from round 40: half gone after 23 rounds, 46 still lingering at the end
+Addresses of 200 nodes that failed at round 100: half gone after 25 rounds, 49 back in use
+Swaps: 166999 started, 154629 answered, 0 answered late, 11868 lost outbound, 176 lost halfway, 326 under way
+```
+
+Under churn, lists always hold some dead addresses, so estimates run a little high. Rounds don't slow
+down as replaced nodes pile up, but each of those keeps about 300 bytes.
 
 ## The code
 
@@ -99,7 +138,7 @@ Of one node, whatever messages it gets:
 - As time passes it loses just the contacts that pass the age limit, and a partner that's still
   silent when the round ends. Any message from the partner, even a request, ends that silence.
 - In a swap it gives up only its partner and the contacts that it sent. A reply that's late or
-  repeated isn't taken for the answer to another swap.
+  repeated isn't taken for the answer to another swap, and nor is a reply to its earlier self.
 - No message makes its list shorter, and a late or repeated reply costs it no contact. Both need a
   delay within the age limit, and the command refuses any other.
 - It counts no sighting in a round that it began with an empty list, or in the eight after it.
@@ -109,19 +148,25 @@ Of one node, whatever messages it gets:
   nearest whole number. If it remembers more different nodes than that ratio, it uses their number.
   So an estimate is always above the number of nodes that it remembers sighting.
 
-Of the simulated cluster, through any joins, failures, splits and losses:
+Of the simulated cluster, through any joins, failures, revivals, churn, splits and losses:
 
 - The network delivers a message within the longest delay, or refuses it when it's sent. It never
   makes one up or changes one. That none arrives twice is only tested.
 - Every address in every list is at least as old as the true time since its owner gave that copy
   out. For one in a message, that holds as of when the message was sent.
-- A node that failed longer ago than the age limit is in no list, and a failed node never returns.
+- A dead node that last died longer ago than the age limit is in no list.
+- Replacing nodes never changes how many are live, and a node that was replaced never comes back.
+  Churn's tally is exact, and never asks for more nodes than are live. That the tally is used before
+  each round is only tested.
+- A revival brings back the right number of nodes, all of which were down. Each starts a life that
+  it has never had before, and every swap of its that's under way names an earlier one.
 - A message that arrives across a split, or for a dead node, changes no node and isn't answered.
   That every other message reaches its node is only tested.
 - After every round, the swaps that were started equal those that were answered, answered late or
   lost, plus the messages on their way. A reply that reaches its node is counted as late if the node
-  has begun a later round, and otherwise as answered. Which kind of loss a swap had is only tested.
-- A new node is on its first introducer's side, and healing puts every node on one side.
+  has come back or begun a later round, and otherwise as answered. Which kind of loss a swap had is
+  only tested.
+- A node that joins is on its first introducer's side, and healing puts every node on one side.
 
 The true times are kept in fields that only proofs can see, so no node can use them and they cost
 nothing. The proofs cover calls that return, and don't rule out a panic.
@@ -131,16 +176,19 @@ nothing. The proofs cover calls that return, and don't rule out a panic.
 - Which contacts a swap sends, how many, and that they're taken in, including when swaps overlap.
 - That a new node gets three different live introducers, and that failures and splits take the
   right share of the nodes.
+- That a node that comes back keeps its side and its ticks, starts afresh and gets the right
+  introducers, and which nodes are newcomers.
 - That what's meant to be random is spread evenly, that nodes are known evenly, that estimates come
   close, and that both recover from failures and splits. These are tested on fixed seeds, and
   NOTES.md has cases where they don't hold.
 - That a cluster is one island again after an outage or a split, though most introducers are dead.
-  Small ones are tested on generated breaks, and the limit of 40 rounds on one plan and seed.
+  Small ones are tested on generated breaks, and the usual 40 rounds on one plan and seed.
 - The report. On generated plans, each side's figures are compared with a plain recount of its
   nodes, lingering with a plain search, and the printed lines with a second run of the plan. Late
   replies are compared with a timing of each swap by the true clock.
-- The reading of plans and options, and that a seed repeats its report.
-- That a stopped run has written its lines so far, and that past failures and a long memory don't
-  slow a round down.
+- The reading of plans and options, that `show` accepts just the nodes that will have joined, and
+  that a seed repeats its report.
+- That a stopped run has written its lines so far, and that past failures, replaced nodes and a long
+  memory don't slow a round down.
 
 Indexes and arithmetic that aren't proved safe are checked at run time.

@@ -14,7 +14,7 @@ const newcomer_rounds = 10
 pub type Side = main | cut_off
 
 // `node` is none while it's dead. Its side still decides where its last messages can go, and it
-// keeps that side and its phase if it comes back.
+// keeps that side and its phase if it comes back. That begins a new life, which isn't from churn.
 pub data Member { node: Node?, side: Side, phase: Size, life: Size = 0, is_from_churn: Bool }
 
 // A swap is lost halfway if its partner has acted on the request and the reply never arrives. It's
