@@ -136,7 +136,9 @@ fn count_islands(whole: Cluster, ours: [Address]) -> Int {
   while unreached.pop() is some(first) {
     var frontier: List<Address> = [first], has_only_newcomers = true
     while frontier.pop() is some(one) {
-      if not whole.is_newcomer(one) { has_only_newcomers = false }
+      member = whole.members[one]
+      has_run_ten_rounds = member.node is some(running) and running.round() >= 10
+      if has_run_ten_rounds or not member.is_from_churn { has_only_newcomers = false }
       linked = unreached.filter(
         other => known_to(whole, one).has(other) or known_to(whole, other).has(one)
       )
