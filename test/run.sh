@@ -46,6 +46,19 @@ expect_row 10 all 'islands == 1'
 expect_row 165 all 'live == 500 && islands == 1'
 expect_row 625 all "live == 500 && $settled"
 
+# Steady churn leaves one island, and the cluster settles once it stops and the failed are back.
+"$PROGRAM" join:1000 run:40 churn:0.25% run:200 churn:0% fail:30% run:5 revive:100% run:75 > out
+expect_row 240 all 'live == 1000 && islands == 1 && dead + 0 > 1 && dead + 0 < 5 && miss < 15'
+expect_row 320 all "live == 1000 && $settled"
+grep -q '^Addresses of 500 nodes that churn replaced from round 40: .* all gone after' out
+grep -q '^Addresses of 300 nodes that failed at round 240: .* back in use$' out
+
+# A large cluster is replaced whole, and then restarts whole during a split.
+"$PROGRAM" join:200000 churn:100% run:2 churn:0% split:25% fail:100% revive:100% run:1 > out
+expect_row 2 all 'live == 200000 && islands == 0'
+expect_row 3 A 'live == 150000'
+expect_row 3 B 'live == 50000'
+
 # Each setting at its largest.
 most=1000000000
 "$PROGRAM" --contacts $most --swap $most --max-age $most --memory $most --min-repeats $most \
