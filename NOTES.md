@@ -1,7 +1,13 @@
 # Notes
 
 ## Open questions about the spec
-None.
+- Should a saved list age while its node is down? `--keep-contacts` was asked to bring back "the list
+  that it had when it last failed". At the ages that it had then, an address would look younger than
+  it is, and a dead one could return long after the age limit, against rules 2 and 5. So it ages, and
+  a node that's down for the whole age limit comes back knowing nobody.
+- Should a copy in a saved list count as lingering? It's only said to count in no column of a row.
+  It does count as lingering, or an address could be reported gone and then be reloaded, against
+  rule 6. So `--keep-contacts` lengthens the lingering times even in a plan with no `revive`.
 
 ## Rules that must always hold
 1. My contact list never exceeds its limit, and never holds me or anyone twice.
@@ -18,6 +24,9 @@ None.
 9. A node counts no sighting in a round that it began with an empty list, or in the eight after it.
 10. Churn never changes the number of live nodes, and a node that it replaced never comes back.
 11. A node that comes back never takes a reply to its earlier self for an answer.
+12. A node never comes back with a contact that it didn't have when it last failed.
+13. A `revive` step changes no list but those of the nodes that come back.
+14. Without `--keep-contacts`, no list is saved, so nothing in a report depends on one.
 
 ## Other rules
 - A round is 10 ticks. Nodes start their rounds at different ticks, and share no clock.
@@ -70,9 +79,16 @@ None.
 - `revive` draws evenly from the nodes that `fail` stopped and that are still down. They come back in
   order of number. Each keeps its number, its side of any split and the ticks at which its rounds
   begin. One that was down when a split began is on side A.
-- In all else a node that comes back is like one that has just joined. It remembers nothing, counts
-  its rounds from the first again, and is no newcomer. Its introducers are drawn from the live nodes
-  on its side, including those that came back before it, or from the other side if there are none.
+- With `--keep-contacts`, `fail` saves each node's list, and churn saves none. A node comes back with
+  the list from its last failure, in the same order. Each contact is older by the time that the node
+  was down, and those that this takes past the age limit are left out.
+- While a node is down, its saved list isn't shown and counts in no column of a row. A copy in it
+  counts as lingering until it passes the age limit, since it may yet be reloaded.
+- In all else a node that comes back is like one that has just joined. It remembers nothing else,
+  counts its rounds from the first again, and is no newcomer. So even with a list it makes its early
+  check-ins, and counts no sightings before its tenth round. Its introducers are drawn from the live
+  nodes on its side, including those that came back before it, or from the other side if there are
+  none.
 - Copies of its address keep their ages, and count as live again. It answers requests as usual. A
   reply to a swap that it began before it failed is late, whatever the delay.
 - If its address was already gone, its failure's lingering line is unchanged. Otherwise that line
