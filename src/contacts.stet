@@ -22,6 +22,9 @@ pub type ContactList {
     @owner == old @owner and @limit == old @limit and @max_age == old @max_age
   }
 
+// A list as it was when its node failed, at the tick `saved_at`.
+pub data SavedList { list: ContactList, saved_at: Size }
+
 pub fn ContactList.new(owner: Address, limit: Positive, max_age: Size) -> ContactList {
   ContactList { owner, limit, max_age, contacts: [] }
 }
@@ -67,21 +70,21 @@ pub fn ContactList.remove(edit self, address: Address) {
   @contacts.retain(contact => contact.address != address)
 }
 
-// Makes every contact one tick older, and retires those that pass the age limit.
-pub fn ContactList.grow_older(edit self) {
+// Makes every contact this many ticks older, and retires those that pass the age limit.
+pub fn ContactList.grow_older(edit self, ticks: Size = 1) {
   claim every contact in @contacts {
     any before in old @contacts {
       contact.address == before.address
-        and contact.age == before.age + 1
+        and contact.age == before.age + ticks
         and contact.given_at == before.given_at
     }
   }
 
-  claim every before in old @contacts { before.age == @max_age or @has(before.address) }
+  claim every before in old @contacts { before.age + ticks > @max_age or @has(before.address) }
 
   max_age = @max_age
-  @contacts.retain(contact => contact.age < max_age)
-  for edit contact in @contacts { contact.age += 1 }
+  @contacts.retain(contact => contact.age + ticks <= max_age)
+  for edit contact in @contacts { contact.age += ticks }
 }
 
 // Takes in contacts in order, first into free places and then in place of those in `given`, which
@@ -145,4 +148,14 @@ fn next_place(contacts: [Contact], edit spare: List<Address>) -> Int? {
   }
 
   none
+}
+
+// Returns what a node would reload at the tick `now`. The time that it was down counts, or else its
+// contacts would look younger than they are, and the dead could outlast the age limit.
+pub fn SavedList.as_of(self, now: Size) -> ContactList {
+  require @saved_at <= now
+
+  var list = @list
+  list.grow_older(now - @saved_at)
+  list
 }

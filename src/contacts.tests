@@ -66,3 +66,11 @@ test "a pick has as many different contacts as it can, but none that's excluded"
   expect list.pick(5, [2], edit rng).map(picked => picked.address).sorted() == [1, 3]
   expect list.pick(2, [9], edit rng).size == 2
 }
+
+test "a saved list keeps its order, and ages by the time since it was saved" {
+  saved = SavedList { list: list_of([contact(3, 7), contact(1, 10), contact(2, 1)]), saved_at: 50 }
+  expect with_ages(saved.as_of(50).contacts) == [(3, 7), (1, 10), (2, 1)]
+  expect with_ages(saved.as_of(53).contacts) == [(3, 10), (2, 4)]
+  expect with_ages(saved.as_of(54).contacts) == [(2, 5)]
+  expect saved.as_of(each(60, 1 << 50)).contacts.is_empty()
+}

@@ -140,6 +140,13 @@ pub fn Node.new(
   }
 }
 
+// Gives a node that has just come back the list that it saved, and nothing else.
+pub fn Node.reload(edit self, take list: ContactList) {
+  require list.owner == @list.owner and list.limit == @list.limit and list.max_age == @list.max_age
+
+  @list = list
+}
+
 // Returns a random partner for a gossip protocol, or none if the node knows nobody.
 pub fn Node.sample(self, edit rng: random.Rng) -> Address? { rng.choice(@list.contacts)?.address }
 

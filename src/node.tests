@@ -410,3 +410,22 @@ test "a node sights all that it's passed, except in the nine rounds from each em
     }
   }
 }
+
+test "a node swaps from a list that it reloaded, but still checks in early and warms up" (
+  seed: u32,
+) {
+  var rng = random.new(seed), node = Node(0, small, [9], 0, life: 1)
+  node.reload(full_node(edit rng).list)
+  expect with_ages(node.list.contacts) == [(1, 3), (2, 23), (3, 8)]
+
+  check_in = node.next_request(edit rng) else panic("no request")
+  expect check_in.to == 9 and check_in.contacts is [offered] and node.list.has(offered.address)
+  _ = node.receive(Message { ..message(:reply, 9, [], check_in.round), life: 1 }, edit rng)
+  expect node.next_request(edit rng)?.to == 2
+
+  for round in 2..=10 {
+    _ = node.receive(message(:reply, 1, [contact(5, 0)]), edit rng)
+    expect node.sightings.addresses().is_empty() == (round < 10)
+    _ = node.next_request(edit rng)
+  }
+}
