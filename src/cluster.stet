@@ -1,6 +1,6 @@
 // Runs many nodes on the simulated network. This module sees the truth, and the nodes never do.
 import random
-import ./contacts { Address, Contact }
+import ./contacts { Address, Contact, SavedList }
 import ./network { Network, Percent }
 import ./node { Message, Node, Settings, ticks_per_round }
 
@@ -35,6 +35,7 @@ pub type Cluster {
   pub readonly members: List<Member>,  // An address is an index here, and never goes to another.
   pub readonly live: List<Address>,  // Loop over these, since in a long run most members are dead.
   down: List<Address>,  // the dead that can come back, since churn didn't replace them
+  pub readonly saved: Map<Address, SavedList>,  // the lists of those, while they may hold anyone
   cut_off: List<Address>,  // the members on that side, live or dead
   pub readonly network: Network,
   pub readonly round: Size,
@@ -157,6 +158,7 @@ pub fn Cluster.new(settings: Settings, seed: Int) -> Cluster {
     members: [],
     live: [],
     down: [],
+    saved: Map(),
     cut_off: [],
     network: Network(settings.max_delay_ticks),
     round: 0,
@@ -230,7 +232,7 @@ pub fn Cluster.fail_nodes(edit self, share: Percent) -> List<Address> {
   claim every address in result { @failed_at.get(address) == @network.now }
   claim @down == old @down + result
 
-  failed = @stop(@share_of_live(share))
+  failed = @stop(@share_of_live(share), saves_lists: @settings.keeps_contacts)
   @down.extend(failed)
   failed
 }
@@ -246,12 +248,12 @@ pub fn Cluster.replace(edit self, count: Size) -> List<Address> {
       and @failed_at.get(address) == @network.now
   }
 
-  replaced = @stop(count)
+  replaced = @stop(count, saves_lists: false)
   @join(count, is_from_churn: true)
   replaced
 }
 
-fn Cluster.stop(edit self, count: Size) -> List<Address> {
+fn Cluster.stop(edit self, count: Size, saves_lists: Bool) -> List<Address> {
   claim every address in result { @failed_at.get(address) == @network.now }
   claim result.size == min(count, old @live.size) and @live.size == old @live.size - result.size
   claim result.all_distinct(address => address)
@@ -263,6 +265,12 @@ fn Cluster.stop(edit self, count: Size) -> List<Address> {
     invariant @settings == old @settings and @network.now == old @network.now
     invariant every other, tick in old @failed_at { @failed_at.get(other) == tick }
     invariant every other in @live { (@members[other].node is none) == failed[..at].has(other) }
+
+    if saves_lists
+        and @members[address].node is some(running)
+        and not running.list.contacts.is_empty() {
+      @saved[address] = SavedList { list: running.list, saved_at: @network.now }
+    }
 
     @members[address].node = none
     @failed_at = proof_only(@failed_at.with_entry(address, @network.now))
@@ -315,7 +323,9 @@ pub fn Cluster.revive(edit self, share: Percent) -> List<Address> {
     edit member = @members[address]
     member.life += 1
     member.is_from_churn = false
-    member.node = Node(address, @settings, introducers, member.phase, member.life)
+    var restarted = Node(address, @settings, introducers, member.phase, member.life)
+    if @saved.swap_remove(address) is some(saved) { restarted.reload(saved.as_of(@network.now)) }
+    member.node = restarted
     @live.push(address)
     @failed_at = proof_only(@failed_at.without(address))
   }
@@ -354,6 +364,9 @@ pub fn Cluster.run_round(edit self) {
 
   for _ in 0..ticks_per_round { @tick() }
   @round += 1
+
+  // A list that was saved longer ago than the age limit has nobody left to reload.
+  @saved.retain((_, saved) => @network.now - saved.saved_at <= saved.list.max_age)
 }
 
 fn Cluster.tick(edit self) {

@@ -72,7 +72,16 @@ test "whatever happens, lists keep their rules and a dead node looks as old as i
   max_delay_ticks: Delay,
   events: Events,
 ) {
-  settings = Settings { ..modest, list_limit, swap_size, max_age_rounds, max_delay_ticks }
+  keeps_contacts = each(false, true)
+  settings = Settings {
+    ..modest,
+    list_limit,
+    swap_size,
+    max_age_rounds,
+    max_delay_ticks,
+    keeps_contacts,
+  }
+
   var cluster = Cluster(settings, seed), now = 0, failed_at = Map<Address, Int>()
   start: List<Event> = [:join(6), :join(6), :run(6), :fail_nodes(25)]
   for event in start + events + [:run(6)] {
@@ -398,4 +407,74 @@ test "a reply is late if its swap began before its node failed, however quickly 
   expect cluster.swaps.lost_outbound == 0 and cluster.swaps.lost_halfway == 0
   late = cluster.swaps.answered_late - before.answered_late
   expect if max_delay_ticks <= 4 { late == earlier_swaps } else { late >= earlier_swaps }
+}
+
+// A Contact has a field that only proofs can see, so tests compare the other two.
+fn Cluster.ages_in_list(self, holder: Address) -> List<(Int, Int)> {
+  @contacts_of(holder).map(contact => (Int(contact.address), Int(contact.age)))
+}
+
+fn Cluster.all_lists(self) -> List<List<(Int, Int)>> {
+  List.filled_by(@members.size, holder => @ages_in_list(Size(holder)))
+}
+
+// This notes each list as its node fails, and ages the notes by itself.
+test "a revival restores what's left of each node's last list, and changes no other" (
+  seed: u32,
+  max_age_rounds: Small,
+  events: Events,
+) {
+  keeps_contacts = each(false, true)
+  var cluster = Cluster(Settings { ..modest, max_age_rounds, keeps_contacts }, seed)
+  var noted = Map<Address, List<(Int, Int)>>()
+  start: List<Event> = [:join(6), :join(6), :run(6), :fail_nodes(50), :run(1), :revive(50)]
+  for event in start + events + [:revive(100)] {
+    before = cluster.all_lists()
+    match event {
+      :join(count) => cluster.join(count)
+      :fail_nodes(share) => for address in cluster.fail_nodes(share) {
+        noted[address] = if keeps_contacts { before[address] } else { [] }
+      }
+      :replace(share) => { _ = cluster.replace(cluster.live.size * share / 100) }
+      :revive(share) => {
+        revived = cluster.revive(share)
+        for address, list in cluster.all_lists() {
+          expect list == if revived.has(address) { noted[address] } else { before[address] }
+        }
+      }
+      :split(share) => { _ = cluster.split(share) }
+      :heal => cluster.heal()
+      :loss(share) => cluster.set_loss(share)
+      :run(rounds) => {
+        cluster.run(rounds)
+        for address in noted.keys() {
+          noted[address] = noted[address]
+            .map(((contact, age)) => (contact, age + rounds * 10))
+            .filter(((_, age)) => age <= max_age_rounds * 10)
+        }
+      }
+    }
+
+    // Those that have just joined know nobody, and only a node that's down has a saved list.
+    expect cluster.all_lists()[before.size..].all(list => list.is_empty())
+    expect cluster.saved.all((address, _) => cluster.down.has(address))
+  }
+}
+
+test "a node that comes back with no contacts left is just as it would be if none were kept" {
+  (rounds_up, rounds_down) = each((0, 0), (25, modest.max_age_rounds + 1))
+  var clusters =
+    [false, true].map(keeps_contacts => Cluster(Settings { ..modest, keeps_contacts }, 11))
+  for edit cluster in clusters {
+    cluster.join(30)
+    cluster.run(rounds_up)
+    _ = cluster.fail_nodes(50)
+    cluster.run(rounds_down)
+    expect cluster.saved.is_empty()
+    _ = cluster.revive(100)
+    cluster.run(15)
+  }
+
+  expect clusters[0].all_lists() == clusters[1].all_lists()
+  expect clusters[0].swaps == clusters[1].swaps
 }

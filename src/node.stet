@@ -26,7 +26,8 @@ pub data Settings {
   max_age_rounds: Positive,
   memory_rounds: Positive,
   min_repeats: Positive,
-  max_delay_ticks: Positive,  // The network delivers a message within this time, or not at all.
+  max_delay_ticks: Positive,     // The network delivers a message within this time, or not at all.
+  keeps_contacts: Bool = false,  // whether a node that comes back reloads its list
 }
 
 pub type Kind = request | reply

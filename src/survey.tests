@@ -223,7 +223,9 @@ test "each side's survey matches a plain recount of its nodes" (
   list_limit: Few,
   events: Events,
 ) {
-  var whole = Cluster(Settings { ..settings, list_limit, swap_size: 2, min_repeats: 2 }, seed)
+  keeps_contacts = each(false, true)
+  var whole =
+    Cluster(Settings { ..settings, list_limit, swap_size: 2, min_repeats: 2, keeps_contacts }, seed)
   whole.join(20)
   run(edit whole, 10)
 
