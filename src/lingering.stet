@@ -60,7 +60,8 @@ pub fn Lingering.note_revived(edit self, addresses: [Address]) {
   }
 }
 
-// Call this after each round. A copy in a message counts, since it may yet land in a list.
+// Call this after each round. A copy in a message or a saved list counts, since it may yet land in
+// a live node's list.
 pub fn Lingering.observe(edit self, whole: Cluster) {
   if @remaining.is_empty() { return }
 
@@ -69,6 +70,10 @@ pub fn Lingering.observe(edit self, whole: Cluster) {
   for address, _ in @remaining { @is_held[address] = false }
   for holder in whole.live {
     for contact in whole.live_node(holder).list.contacts { @is_held[contact.address] = true }
+  }
+
+  for _, saved in whole.saved {
+    for contact in saved.as_of(whole.network.now).contacts { @is_held[contact.address] = true }
   }
 
   whole.network.each_in_flight(message => {

@@ -72,10 +72,13 @@ fn stopped_now(addresses: [Address], whole: Cluster) -> List<Stopped> {
 }
 
 fn Followed.search(edit self, whole: Cluster) {
+  // A saved copy counts if it would be in a list, were every node that's down to come back now.
+  var restarted = copy whole
+  _ = restarted.revive(100)
   for edit one in @stopped {
     if whole.is_live(one.address) { one.is_back = true }
     if one.is_back { continue }
-    if is_anywhere(one.address, whole) {
+    if is_anywhere(one.address, restarted) {
       expect one.gone_in is none  // An address that's gone never comes back while its node is dead.
     } else if one.gone_in is none {
       one.gone_in = whole.round
@@ -93,7 +96,8 @@ test "failures and churn that overlap are each followed until their addresses ar
   seed: u32,
   events: Events,
 ) {
-  var whole = Cluster(settings, seed), lingering = Lingering(), steps = List<Followed>()
+  var whole = Cluster(Settings { ..settings, keeps_contacts: each(false, true) }, seed)
+  var lingering = Lingering(), steps = List<Followed>()
   start: List<Event> = [:join, :join, :run, :churn, :run, :run, :fail_nodes(50)]
   for event in start + events {
     match event {
@@ -136,4 +140,25 @@ test "a share has gone only once that many addresses have" {
   expect outcome.gone_after(50) == 4
   expect outcome.gone_after(80) == 7
   expect outcome.gone_after(90) is none
+}
+
+test "an address that only saved lists hold lingers until no node could reload it" (seed: u32) {
+  var whole = Cluster(Settings { ..settings, keeps_contacts: true }, seed), lingering = Lingering()
+  whole.join(20)
+  for _ in 0..12 { whole.run_round() }
+  failed = whole.fail_nodes(100)
+  lingering.follow(failed, whole)
+
+  var step = Followed { cause: :failure, round: 12, stopped: stopped_now(failed, whole) }
+  step.search(whole)
+  for _ in 0..=settings.max_age_rounds {
+    whole.run_round()
+    lingering.observe(whole)
+    step.search(whole)
+    expect lingering.outcomes() == [step.outcome()]
+  }
+
+  // The last messages arrive within a round, so the saved lists alone held these addresses.
+  expect step.outcome().gone_after(50) is some(half) and half > 1
+  expect step.outcome().gone_after(100) is not none
 }
