@@ -19,6 +19,7 @@ data Options {
   memory: Positive = 30,  // remember sightings for N rounds
   min_repeats: Positive = 10,  // the repeated sightings that an estimate needs
   delay: Positive = 3,  // a message takes 1 to N ticks, of which a round has 10
+  keep_contacts: Bool,  // a revived node reloads its list, aged by the time that it was down
   row_every: Positive = 10,  // print a row every N rounds
   seed: Int = 1,  // the same seed gives the same report
 }
@@ -54,6 +55,7 @@ fn Options.settings(self) -> Settings {
     memory_rounds: @memory,
     min_repeats: @min_repeats,
     max_delay_ticks: @delay,
+    keeps_contacts: @keep_contacts,
   }
 }
 

@@ -50,8 +50,8 @@ fn plan_of(events: [Event]) -> List<Step> {
 
 // Takes the same steps on a second cluster, and says what happened to it. The numbers of nodes that
 // failed or were cut off come from counting its members.
-fn retold(steps: [Step], seed: Int, row_every: Int) -> List<Text> {
-  var twin = Cluster(settings, seed), lingering = Lingering(), rounds_run = 0, side_b = 0
+fn retold(steps: [Step], chosen: Settings, seed: Int, row_every: Int) -> List<Text> {
+  var twin = Cluster(chosen, seed), lingering = Lingering(), rounds_run = 0, side_b = 0
   var lines: List<Text> = [report.groups, report.headings()]
   var churn_rate: Rate = 0, tally = 0  // The tally is in hundred-thousandths of a node.
   for step in steps {
@@ -133,8 +133,9 @@ test "the report tells what happened, with the right round and side on each row"
 ) {
   steps = plan_of(events)
   var printed = List<Text>()
-  run(steps, settings, seed, row_every, line => printed.push(line))
-  expect printed == retold(steps, seed, row_every)
+  chosen = Settings { ..settings, keeps_contacts: each(false, true) }
+  run(steps, chosen, seed, row_every, line => printed.push(line))
+  expect printed == retold(steps, chosen, seed, row_every)
 }
 
 fn word_of(step: Step) -> Text {
