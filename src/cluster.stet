@@ -1,6 +1,6 @@
 // Runs many nodes on the simulated network. This module sees the truth, and the nodes never do.
 import random
-import ./contacts { Address, Contact, SavedList }
+import ./contacts { Address, Contact, ContactList, SavedList, is_left_after }
 import ./network { Network, Percent }
 import ./node { Message, Node, Settings, ticks_per_round }
 
@@ -52,6 +52,9 @@ pub type Cluster {
   claim every message: Message {
     if @network.holds(message) { is_truthful(message, message.sent_at, @failed_at) }
   }
+  claim every _, saved in @saved {
+    are_truthful(saved.list.contacts, saved.saved_at, @failed_at)
+  }
   // A node that failed longer ago than the age limit is in no list.
   claim every member in @members {
     if member.node is some(running) {
@@ -76,6 +79,22 @@ pub type Cluster {
   claim every method {
     every address in 0..old @members.size {
       if (old self).is_dead_for_good(address) { @is_dead_for_good(address) }
+    }
+  }
+  // Only a dead node has a saved list. It's the one that it had when it last failed, unchanged.
+  claim @settings.keeps_contacts or @saved.is_empty()
+  claim every address, saved in @saved { @failed_at.get(address) == saved.saved_at }
+  claim every method {
+    every address, saved in @saved {
+      (old @saved).get(address) == saved or (old self).list_of(address) == saved.list
+    }
+  }
+  // A saved list is kept until its node comes back, or nothing is left of it.
+  claim every method {
+    every address, saved in old @saved {
+      @saved.get(address) == saved
+        or @live.has(address)
+        or is_left_after([], saved.list, @network.now - saved.saved_at)
     }
   }
   // No life is used twice, so no swap of a node's earlier self can pass for one of its own.
@@ -116,6 +135,21 @@ pub type Cluster {
 spec fn Cluster.uncounted_swaps(self) -> Int {
   ended = @swaps.answered + @swaps.answered_late + @swaps.lost_outbound + @swaps.lost_halfway
   @swaps.started - ended - @network.in_flight()
+}
+
+spec fn Cluster.list_of(self, address: Address) -> ContactList? {
+  @members.get(address)?.node?.list
+}
+
+// An empty list needn't be saved.
+spec fn Cluster.has_saved(self, had: ContactList?, address: Address) -> Bool {
+  had is some(list) and (list.contacts.is_empty() or @saved.get(address)?.list == list)
+}
+
+spec fn Cluster.starts_from(self, kept: SavedList?, address: Address) -> Bool {
+  list = @list_of(address) else return false
+  saved = kept else return list.contacts.is_empty()
+  is_left_after(list.contacts, saved.list, @network.now - saved.saved_at)
 }
 
 spec fn Cluster.is_dead_for_good(self, address: Address) -> Bool {
@@ -231,6 +265,9 @@ fn Cluster.choose(edit self, count: Size) -> List<Address> {
 pub fn Cluster.fail_nodes(edit self, share: Percent) -> List<Address> {
   claim every address in result { @failed_at.get(address) == @network.now }
   claim @down == old @down + result
+  claim if @settings.keeps_contacts {
+    every address in result { @has_saved((old self).list_of(address), address) }
+  }
 
   failed = @stop(@share_of_live(share), saves_lists: @settings.keeps_contacts)
   @down.extend(failed)
@@ -254,10 +291,14 @@ pub fn Cluster.replace(edit self, count: Size) -> List<Address> {
 }
 
 fn Cluster.stop(edit self, count: Size, saves_lists: Bool) -> List<Address> {
+  proved require @settings.keeps_contacts or not saves_lists
   claim every address in result { @failed_at.get(address) == @network.now }
   claim result.size == min(count, old @live.size) and @live.size == old @live.size - result.size
   claim result.all_distinct(address => address)
     and every address in result { (old @live).has(address) }
+  claim if saves_lists {
+    every address in result { @has_saved((old self).list_of(address), address) }
+  }
 
   failed = @choose(count)
   for at, address in failed {
@@ -265,6 +306,21 @@ fn Cluster.stop(edit self, count: Size, saves_lists: Bool) -> List<Address> {
     invariant @settings == old @settings and @network.now == old @network.now
     invariant every other, tick in old @failed_at { @failed_at.get(other) == tick }
     invariant every other in @live { (@members[other].node is none) == failed[..at].has(other) }
+
+    // Each list is saved as it was, at the tick of its node's failure.
+    invariant every other in failed[at..] { @list_of(other) == (old self).list_of(other) }
+    invariant every other, saved in @saved {
+      @failed_at.get(other) == saved.saved_at
+        and are_truthful(saved.list.contacts, saved.saved_at, @failed_at)
+    }
+
+    invariant every other, saved in @saved {
+      (old @saved).get(other) == saved or (old self).list_of(other) == saved.list
+    }
+
+    invariant if saves_lists {
+      every other in failed[..at] { @has_saved((old self).list_of(other), other) }
+    }
 
     if saves_lists
         and @members[address].node is some(running)
@@ -306,11 +362,38 @@ pub fn Cluster.revive(edit self, share: Percent) -> List<Address> {
     }
   }
 
+  // Each starts from what's left of its saved list, or with nobody, and no other node changes.
+  claim every address in result { @starts_from((old @saved).get(address), address) }
+  claim every address in 0..old @members.size {
+    result.has(address)
+      or identical(@members[address], (old @members)[address])
+        and @saved.get(address) == (old @saved).get(address)
+  }
+
   returning = @rng.sample(@down, @down.size * share / 100).sorted()
   if returning.is_empty() { return [] }
 
   var live_by_side = Side.all.map(side => @live.filter(address => @members[address].side == side))
-  for address in returning {
+  for at, address in returning {
+    // Each node that's back has used up its saved list, and the rest are as they were.
+    invariant every other in 0..old @members.size {
+      returning[..at].has(other)
+        or identical(@members[other], (old @members)[other])
+          and @saved.get(other) == (old @saved).get(other)
+    }
+
+    invariant every other in returning[..at] { @starts_from((old @saved).get(other), other) }
+    invariant every other, tick in @failed_at { (old @failed_at).get(other) == tick }
+    invariant every _, saved in @saved {
+      are_truthful(saved.list.contacts, saved.saved_at, @failed_at)
+    }
+
+    invariant every member in @members {
+      if member.node is some(running) {
+        are_truthful(running.list.contacts, @network.now, @failed_at)
+      }
+    }
+
     // If nobody on its side is live, the live nodes are those of the other side.
     edit neighbors = live_by_side[Int(@members[address].side)]
     introducers = if neighbors.is_empty() {

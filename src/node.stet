@@ -144,6 +144,7 @@ pub fn Node.new(
 // Gives a node that has just come back the list that it saved, and nothing else.
 pub fn Node.reload(edit self, take list: ContactList) {
   require list.owner == @list.owner and list.limit == @list.limit and list.max_age == @list.max_age
+  claim identical(self, Node { ..old self, list: old list })
 
   @list = list
 }
