@@ -67,8 +67,9 @@ Swaps: 129999 started, 113615 answered, 0 answered late, 16002 lost outbound, 18
 - **contacts** gives the shares of all contacts that are dead, or live but across the split.
 - **estimates** gives the share of nodes that have one, and their median. `miss` is the median
   distance from `live`, and `miss90` the 90th percentile. All three interpolate between neighbors.
-- A dead address is **gone** when no list and no message holds it. If its node comes back first, it's
-  **back in use**, and never counts as gone. "Half", "90%" and "all" are of all that failed.
+- A dead address is **gone** when no list, even a saved one, and no message holds it. If its node
+  comes back first, it's **back in use**, and never counts as gone. "Half", "90%" and "all" are of all
+  that failed.
 - A swap is **lost halfway** when the partner acted on it and the reply never arrived. It's
   **answered late** when the reply reaches a node that has begun a later round, even at that very
   tick, or has failed and come back. It's **answered** when the reply comes sooner. Unless nodes come
@@ -86,7 +87,7 @@ every sighting, so with a memory in the thousands, raise `--every` too. A run of
 
 Churn carries fractions of a node over to the next round, so 0.25% of 1,000 is two and three in turn.
 A node that it replaces never returns. One that `revive` brings back keeps its number and its side of
-any split, and remembers nothing.
+any split, and remembers nothing, unless you give `--keep-contacts`.
 
 ```
 $ tmp/shuffle --every 20 join:1000 run:40 churn:0.25% run:60 fail:20% run:20 revive:25% run:60
@@ -113,6 +114,34 @@ Swaps: 166999 started, 154629 answered, 0 answered late, 11868 lost outbound, 17
 
 Under churn, lists always hold some dead addresses, so estimates run a little high. Rounds don't slow
 down as replaced nodes pile up, but each of those keeps about 300 bytes.
+
+### Keeping contacts through a restart
+
+With `--keep-contacts`, a node that `revive` brings back starts from the list that it had when it last
+failed. It keeps nothing else, so it still makes its early check-ins, and counts no sightings before
+its tenth round. Without the option, this plan ends with one node in 69 lists, and an `sd` of 8.9.
+
+```
+$ tmp/shuffle --keep-contacts --every 40 join:1000 run:40 fail:100% revive:100% run:5
+                           ------- known by ------ --- contacts -- ---------- estimates ----------
+round side    live islands  least  mean most    sd    dead cut-off    have  median    miss  miss90
+-- 1,000 nodes joined
+   40  all    1000       1     13  20.0   29   2.6      0%      0%    100%    1021    8.1%   20.9%
+-- 1,000 nodes failed
+-- 1,000 nodes came back
+   45  all    1000       1     11  20.0   30   3.2      0%      0%      0%       -       -       -
+
+Addresses of 1,000 nodes that failed at round 40: 1000 back in use
+Swaps: 44999 started, 44234 answered, 393 answered late, 0 lost outbound, 0 lost halfway, 372 under way
+```
+
+A saved list ages while its node is down, and loses the contacts that pass `--max-age`. So a node
+that's down for that long comes back knowing nobody.
+
+A saved list counts in no column of a row. But an address in it may yet be reloaded, and so isn't
+gone. While many nodes stay down, dead addresses therefore linger for nearly all of `--max-age`, even
+once the `dead` column is at 0%. Until then each round also searches the saved lists, which costs far
+less than running their nodes did.
 
 ## The code
 
@@ -153,13 +182,18 @@ Of the simulated cluster, through any joins, failures, revivals, churn, splits a
 - The network delivers a message within the longest delay, or refuses it when it's sent. It never
   makes one up or changes one. That none arrives twice is only tested.
 - Every address in every list is at least as old as the true time since its owner gave that copy
-  out. For one in a message, that holds as of when the message was sent.
-- A dead node that last died longer ago than the age limit is in no list.
+  out. For one in a message or a saved list, that holds as of when it was sent or saved.
+- A dead node that last died longer ago than the age limit is in no live node's list, even one that
+  was reloaded.
 - Replacing nodes never changes how many are live, and a node that was replaced never comes back.
   Churn's tally is exact, and never asks for more nodes than are live. That the tally is used before
   each round is only tested.
 - A revival brings back the right number of nodes, all of which were down. Each starts a life that
   it has never had before, and every swap of its that's under way names an earlier one.
+- With `--keep-contacts`, a node comes back with just the contacts that it had when it last failed,
+  each older by the time that it was down, less those that this takes past the age limit. Without
+  it, no list is saved, and a node comes back knowing nobody. A revival changes no other node, and no
+  other saved list.
 - A message that arrives across a split, or for a dead node, changes no node and isn't answered.
   That every other message reaches its node is only tested.
 - After every round, the swaps that were started equal those that were answered, answered late or
@@ -176,8 +210,10 @@ nothing. The proofs cover calls that return, and don't rule out a panic.
 - Which contacts a swap sends, how many, and that they're taken in, including when swaps overlap.
 - That a new node gets three different live introducers, and that failures and splits take the
   right share of the nodes.
-- That a node that comes back keeps its side and its ticks, starts afresh and gets the right
-  introducers, and which nodes are newcomers.
+- That a node that comes back keeps its side and its ticks, starts afresh in all but its list and
+  gets the right introducers, and which nodes are newcomers.
+- That a reloaded list keeps its order, that churn saves no list, and that saved lists count as
+  lingering but in no row.
 - That what's meant to be random is spread evenly, that nodes are known evenly, that estimates come
   close, and that both recover from failures and splits. These are tested on fixed seeds, and
   NOTES.md has cases where they don't hold.
@@ -189,6 +225,6 @@ nothing. The proofs cover calls that return, and don't rule out a panic.
 - The reading of plans and options, that `show` accepts just the nodes that will have joined, and
   that a seed repeats its report.
 - That a stopped run has written its lines so far, and that past failures, replaced nodes and a long
-  memory don't slow a round down.
+  memory don't slow a round down, once any saved lists have passed the age limit.
 
 Indexes and arithmetic that aren't proved safe are checked at run time.
