@@ -151,13 +151,17 @@ has the choices that the spec left open.
 
 ## What's proved
 
+The proofs are about the nodes and the simulated cluster. That the command hands them your options
+and steps, and prints what they did, is only tested. Below, a *tick* is a tenth of a round, and a
+*sighting* is an address that's passed to a node, which it counts toward its estimate.
+
 Of one node, whatever messages it gets:
 
 - Its list never exceeds its limit, and never holds its owner, a duplicate or a contact past the age
   limit.
-- Passing an address along never makes it look younger. A node sends it at the age that it has
-  there, the receiver adds the longest that the trip can take, and each tick adds one. An address
-  that a node holds only gets younger by a message from its owner.
+- Passing an address along never makes it look younger. The sender gives its age as listed, the
+  receiver adds the longest that the trip can take, and each tick adds one. While a node holds an
+  address, only a message from that address makes it younger.
 - If it knows anyone it starts a swap in each round, with its oldest contact unless a check-in is
   due. When one is due, or it knows nobody, it asks an introducer or a former contact if it has
   any. When a check-in is due is only tested.
@@ -166,30 +170,33 @@ Of one node, whatever messages it gets:
   on or sighted.
 - As time passes it loses just the contacts that pass the age limit, and a partner that's still
   silent when the round ends. Any message from the partner, even a request, ends that silence.
-- In a swap it gives up only its partner and the contacts that it sent. A reply that's late or
-  repeated isn't taken for the answer to another swap, and nor is a reply to its earlier self.
+- In a swap it gives up only its partner and the contacts that it sent. It never takes a reply for
+  the answer to another swap, even one that's late, repeated or asked for before it last failed.
 - No message makes its list shorter, and a late or repeated reply costs it no contact. Both need a
   delay within the age limit, and the command refuses any other.
 - It counts no sighting in a round that it began with an empty list, or in the eight after it.
 - It records and forgets exactly the sightings that NOTES.md describes, and says that it has no
   estimate exactly when those have too few repeats.
-- Its estimate is one for itself, plus its pairs of sightings divided by the pairs that match, to the
-  nearest whole number. If it remembers more different nodes than that ratio, it uses their number.
-  So an estimate is always above the number of nodes that it remembers sighting.
+- If one in N pairs of its sightings are of the same address, it estimates N other nodes, to the
+  nearest whole number, and adds one for itself. It never estimates fewer others than it remembers
+  sighting.
 
 Of the simulated cluster, through any joins, failures, revivals, churn, splits and losses:
 
-- The network delivers a message within the longest delay, or refuses it when it's sent. It never
-  makes one up or changes one. That none arrives twice is only tested.
+- A message is either lost as it's sent, or arrives within the longest delay. At `loss:0%` none is
+  lost that way. The network never makes one up or changes one. That other settings of `loss` lose
+  the right share, and that no message arrives twice, are only tested.
 - Every address in every list is at least as old as the true time since its owner gave that copy
   out. For one in a message or a saved list, that holds as of when it was sent or saved.
 - A dead node that last died longer ago than the age limit is in no live node's list, even one that
   was reloaded.
 - Replacing nodes never changes how many are live, and a node that was replaced never comes back.
-  Churn's tally is exact, and never asks for more nodes than are live. That the tally is used before
-  each round is only tested.
-- A revival brings back the right number of nodes, all of which were down. Each starts a life that
-  it has never had before, and every swap of its that's under way names an earlier one.
+  Churn works out exactly how many are due, fractions included, and never more than are live. That
+  this many are replaced before each round is only tested.
+- A revival brings back the right share of the nodes that the cluster has on record as down, and no
+  others. `fail` puts each node that it stops on that record. That it stays there until it comes
+  back, so that `revive:100%` misses nobody, is only tested.
+- No swap that a node began before it failed can pass for one that it begins after it comes back.
 - With `--keep-contacts`, a node comes back with just the contacts that it had when it last failed,
   each older by the time that it was down, less those that this takes past the age limit. Without
   it, no list is saved, and a node comes back knowing nobody. A revival changes no other node, and no
@@ -203,7 +210,7 @@ Of the simulated cluster, through any joins, failures, revivals, churn, splits a
 - A node that joins is on its first introducer's side, and healing puts every node on one side.
 
 The true times are kept in fields that only proofs can see, so no node can use them and they cost
-nothing. The proofs cover calls that return, and don't rule out a panic.
+nothing. The proofs don't rule out a crash, and say nothing of a step that doesn't finish.
 
 ## What's only tested
 
@@ -218,7 +225,8 @@ nothing. The proofs cover calls that return, and don't rule out a panic.
   close, and that both recover from failures and splits. These are tested on fixed seeds, and
   NOTES.md has cases where they don't hold.
 - That a cluster is one island again after an outage or a split, though most introducers are dead.
-  Small ones are tested on generated breaks, and the usual 40 rounds on one plan and seed.
+  Small ones are tested on generated breaks, and the usual 40 rounds on one plan and seed. It doesn't
+  always hold: if every node restarts during a split and some then fail, the sides may never rejoin.
 - The report. On generated plans, each side's figures are compared with a plain recount of its
   nodes, lingering with a plain search, and the printed lines with a second run of the plan. Late
   replies are compared with a timing of each swap by the true clock.
