@@ -51,3 +51,63 @@ Each of these follows from a rule or a gap that README.md or NOTES.md states. Th
 - Two slips, in a scratch copy, left all 171 claims proved: `revive` forgetting the nodes that it
   leaves down, and the network losing every message at any `loss` above 0%. The program has neither, and
   has tests for both.
+
+## 2027-01-07, at 33358d1
+
+One small bug. This review looked where the one above didn't, and that one's five gaps still stand.
+
+### Bug: a dead address is still listed when the age limit has run out
+
+    --max-age 10 join:1000 run:40 fail:50% run:10 show:93 show:178 run:1
+
+- **The right answer.** Rule 5 of NOTES.md says that a dead node's address leaves every list within
+  the age limit. So no list should hold one at round 50, and all should be gone after 10 rounds.
+- **What it did.** At round 50, node 93 is dead, and live node 178 still knows `93 (10.0)`. The row has
+  `<0.1%` under `dead`, and the lingering line says `all gone after 11 rounds`.
+
+It says 11 on all of seeds 1 to 40, and with `--max-age 20` it says 21 on 14 of them. I didn't see it at
+the default limit of 40. The address stays just one tick too long, which the report shows as a round.
+`--help` and README.md's proved rule allow that tick, and the test of rule 5 waits a round more than
+the limit, so the owner may prefer to reword the rule.
+
+### For the owner to decide
+
+The program follows NOTES.md in each of these. The worst is first.
+
+1. **An outage of 20 rounds still gives wild estimates.** `join:10000 run:40 loss:100% run:20 loss:0% run:8`
+   ends with 73.6% of the nodes having an estimate, and their median is 143. That's the harm that
+   starting over was added to prevent. With 1,000 nodes it's 81.0% and 132. At both sizes, on all of seeds
+   1 to 20, most nodes have an estimate and the median is under a fifth of the truth. It lasts for over
+   30 rounds. The outage leaves lists nearly empty, and a node starts over only if its list is quite empty:
+   after an outage of 25 rounds, none of the 10,000 has an estimate. Should a nearly empty list count too?
+2. **Restarts alone can make a split permanent.** README.md warns of it "if every node restarts during a
+   split and some then fail", but no node has to stay down.
+
+       join:1000 run:40 split:30% run:60 fail:99% revive:100% run:30 fail:99% revive:100% run:30 heal run:3000
+
+   This ends with all 1,000 live, in 2 islands. On seeds 1 to 40, 300 rounds after the heal, 35 are still
+   split, and 38 with `--keep-contacts`. Restarting half at a time does it too: with 12 turns of
+   `fail:50% run:5 revive:100% run:5` during the split it's 34, and with 16 turns all 40. This widens the
+   first gap of the review above, and asks the same question.
+3. **Heavy churn makes estimates far too low, though README.md says that under churn they "run a little
+   high".** `join:1000 run:40 churn:10% run:100` gives a median of 80, from 8.6% of the nodes, and it's under
+   250 on all of seeds 1 to 40. Once that churn stops, all 40 still have more than one island 300 rounds
+   later. At 2%, estimates are about a fifth too high, and all 40 end as one island. Should README.md say
+   how much churn the defaults suit?
+4. **A short age limit or a long delay gives nearly every node a low estimate,** so `have` is no warning.
+   `--max-age 2 join:1000 run:200` gives one island and a median of 94, from 100% of the nodes.
+   `--delay 10 join:5000 run:200` gives 3451, from 93.4%. NOTES.md warns only of `--max-age 1`, and says only
+   that long delays make nodes less evenly known. Should it name these too?
+
+### What I tried
+
+- 6,100 random small plans, with every step and option, against a model in Python that draws the same
+  random numbers. Every figure agreed, including those that the last review's script left out: both sides'
+  rows in a split, `islands` under churn, estimates, each lingering time and each outcome of a swap. No
+  address came back once it was gone, unless its node did. The model's report follows README.md, but
+  its swaps follow the code, so it could share a mistake in those.
+- 1,000 random plans without `--keep-contacts` print the same bytes as the build from before that option.
+- Estimates after outages of 7 to 30 rounds, under churn of 1% to 50%, after a join of 200 times the
+  cluster, and with lists that expire just after they're reloaded. Churn through a split of 1,000 rounds.
+- Speed: 100,000 rounds of 10 nodes under churn take about a second, even after 200,000 nodes have failed
+  and saved their lists. Lists of 1,000 on 2,000 nodes take half a second a round.
