@@ -471,3 +471,27 @@ test "until a node comes back, --keep-contacts changes no line but those on ling
     expect run_command("--help").stdout.contains("--keep-contacts")
   })
 }
+
+test "a dead address is gone when the age limit runs out, and not a round later" with scenarios {
+  with_tool(() => {
+    expect report_of("--every 100 --max-age 10 join:1000 run:40 fail:50% run:10") == [
+      "-- 1,000 nodes joined",
+      "40 all 1000 1 8 18.8 36 4.8 0% 0% 100% 999 7.3% 19.4%",
+      "-- 500 nodes failed",
+      "50 all 500 1 2 16.4 42 7.5 0% 0% 100% 997 99.3% 136.2%",
+      "",
+      "Addresses of 500 nodes that failed at round 40: half gone after 9 rounds, "
+        + "90% gone after 10 rounds, all gone after 10 rounds",
+      "Swaps: 44999 started, 42204 answered, 0 answered late, 2456 lost outbound, "
+        + "156 lost halfway, 183 under way",
+    ]
+  })
+}
+
+test "a delay has to be under the age limit" with scenarios {
+  with_tool(() => {
+    expect run_command("--max-age 1 --delay 9 join:2 run:1").exit_code == 0
+    expect run_command("--max-age 1 --delay 10 join:2 run:1")
+      == run_command("--max-age 1 --delay 11 join:2 run:1")
+  })
+}
