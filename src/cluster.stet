@@ -55,14 +55,10 @@ pub type Cluster {
   claim every _, saved in @saved {
     are_truthful(saved.list.contacts, saved.saved_at, @failed_at)
   }
-  // A node that failed longer ago than the age limit is in no list.
+  // A node that has been dead for the age limit is in no list.
   claim every member in @members {
     if member.node is some(running) {
-      every contact in running.list.contacts {
-        if @failed_at.get(contact.address) is some(tick) {
-          @network.now - tick <= @settings.max_age_rounds * ticks_per_round
-        }
-      }
+      every contact in running.list.contacts { not @is_long_dead(contact.address) }
     }
   }
   // Exactly the dead have a tick of failure. It's in the past, and only coming back changes it.
@@ -154,6 +150,12 @@ spec fn Cluster.starts_from(self, kept: SavedList?, address: Address) -> Bool {
 
 spec fn Cluster.is_dead_for_good(self, address: Address) -> Bool {
   address < @members.size and @members[address].node is none and not @down.has(address)
+}
+
+// Says that a node has been dead for the age limit, or longer.
+pub spec fn Cluster.is_long_dead(self, address: Address) -> Bool {
+  @failed_at.get(address) is some(tick)
+    and @network.now - tick >= @settings.max_age_rounds * ticks_per_round
 }
 
 // Returns the node that began a message's swap.

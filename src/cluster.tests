@@ -152,7 +152,7 @@ test "the dead are gone from every list by the age limit" {
   var cluster = settled(60, 2)
   expect cluster.fail_nodes(75).size == 45
   expect cluster.count_links((_, address) => not cluster.is_live(address)) > 0
-  cluster.run(modest.max_age_rounds + 1)
+  cluster.run(modest.max_age_rounds)
   expect cluster.count_links((_, address) => not cluster.is_live(address)) == 0
 }
 

@@ -63,6 +63,9 @@ pub fn Lingering.note_revived(edit self, addresses: [Address]) {
 // Call this after each round. A copy in a message or a saved list counts, since it may yet land in
 // a live node's list.
 pub fn Lingering.observe(edit self, whole: Cluster) {
+  // No address still lingers once its node has been dead for the age limit.
+  claim every address, _ in @remaining { not whole.is_long_dead(address) }
+
   if @remaining.is_empty() { return }
 
   // Clearing every mark would take longer with each node that has ever joined.

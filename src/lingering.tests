@@ -4,6 +4,8 @@ import ./network { Percent }
 import ./node { Settings }
 
 type Rounds = Int where 0 <= it <= 12
+type AgeLimit = Int where 1 <= it <= 4
+type Delay = Int where 1 <= it <= 45
 
 type Event =
   | join
@@ -60,7 +62,7 @@ test "each address lasts until the first round in which it's nowhere" (
     expect lingering.outcomes() == [Outcome { round: before, failed: 10, lasted }]
   }
 
-  if after > settings.max_age_rounds { expect remaining.is_empty() }
+  if after >= settings.max_age_rounds { expect remaining.is_empty() }
 }
 
 // A plain record of one step, with each address that it stopped and the round in which it did.
@@ -151,7 +153,7 @@ test "an address that only saved lists hold lingers until no node could reload i
 
   var step = Followed { cause: :failure, round: 12, stopped: stopped_now(failed, whole) }
   step.search(whole)
-  for _ in 0..=settings.max_age_rounds {
+  for _ in 0..settings.max_age_rounds {
     whole.run_round()
     lingering.observe(whole)
     step.search(whole)
@@ -161,4 +163,35 @@ test "an address that only saved lists hold lingers until no node could reload i
   // The last messages arrive within a round, so the saved lists alone held these addresses.
   expect step.outcome().gone_after(50) is some(half) and half > 1
   expect step.outcome().gone_after(100) is not none
+}
+
+test "no address lingers for more rounds than the age limit, whatever the delay" (
+  seed: u32,
+  max_age_rounds: AgeLimit,
+  max_delay_ticks: Delay,
+  failing: [Percent; 6],
+) {
+  keeps_contacts = each(false, true)
+  var whole =
+    Cluster(Settings { ..settings, max_age_rounds, max_delay_ticks, keeps_contacts }, seed)
+  var lingering = Lingering()
+  whole.join(30)
+  lingering.begin_churn(whole)
+  for share in failing {
+    whole.run_round()
+    lingering.observe(whole)
+    lingering.note_revived(whole.revive(50))
+    lingering.follow(whole.fail_nodes(share), whole)
+    lingering.follow_replaced(whole.replace(whole.live.size / 10), whole)
+  }
+
+  for _ in 0..max_age_rounds {
+    whole.run_round()
+    lingering.observe(whole)
+  }
+
+  for outcome in lingering.outcomes() {
+    expect outcome.lasted.all(rounds => rounds <= max_age_rounds)
+    expect outcome.lasted.size + outcome.back_in_use == outcome.failed
+  }
 }
