@@ -16,7 +16,7 @@
 4. Unless it's checking in, a node swaps with its oldest contact. A swap that's lost costs it no
    contact but its partner.
 5. Each time that a node dies, its address leaves every list within the age limit, unless it comes
-   back first.
+   back first. No address lingers for more rounds than `--max-age`.
 6. The same command gives the same report, and the report says what really happened.
 7. Every swap is counted exactly once, and as answered only if its reply came in time.
 8. A node never remembers more than three former contacts, nor itself, and remembering one never
@@ -30,13 +30,16 @@
 
 ## Other rules
 - A round is 10 ticks. Nodes start their rounds at different ticks, and share no clock.
+- An address is dropped on reaching the age limit: in a list, in a saved list and on arrival, where
+  it's charged the whole of `--delay`. So a `--delay` as long as the limit is refused. A swap may
+  still send a contact that will be dropped on arrival, and that copy doesn't count as lingering.
 - A new node is given up to three random live nodes as introducers. It keeps them until it fails,
   apart from its list, so they're never passed on and don't count as lingering.
 - A node's former contacts are the last three different nodes, other than its introducers, that it
   took off its list for staying silent in a swap. One that's retired again becomes the latest. Only
   a later one pushes one out, and hearing from it doesn't. They too are kept apart from the list, so
   being one never gets an address sighted, shown, counted in a row or counted as lingering.
-- A silent partner isn't taken off the list if it wasn't on it, or if it has passed the age limit by
+- A silent partner isn't taken off the list if it wasn't on it, or if it has reached the age limit by
   the tick that ends its swap. So it doesn't become a former contact, or the latest.
 - To check in, a node swaps with one that's drawn evenly from its introducers and former contacts
   together. It does so in each of its first nine rounds until it hears from any of them, and once in
@@ -55,8 +58,8 @@
   a `--delay` of 5 or more makes nodes less evenly known.
 - A node that's passed an address that it already holds keeps the age that it has. Only a message
   from that address itself renews it.
-- A sighting is an address that's passed to a node, other than its own or one that arrives past the
-  age limit. The sender isn't one.
+- A sighting is an address that's passed to a node, other than its own or one that's dropped for its
+  age on arrival. The sender isn't one.
 - A node counts no sightings before its tenth round. It remembers those of the current round and of
   the `--memory` rounds before it, so it can lose its estimate again.
 - A repeat is any sighting of an address after the first that the node remembers. An estimate
@@ -81,9 +84,9 @@
   begin. One that was down when a split began is on side A.
 - With `--keep-contacts`, `fail` saves each node's list, and churn saves none. A node comes back with
   the list from its last failure, in the same order. Each contact is older by the time that the node
-  was down, and those that this takes past the age limit are left out.
+  was down, and those that this takes to the age limit are left out.
 - While a node is down, its saved list isn't shown and counts in no column of a row. A copy in it
-  counts as lingering until it passes the age limit, since it may yet be reloaded.
+  counts as lingering until it reaches the age limit, since it may yet be reloaded.
 - In all else a node that comes back is like one that has just joined. It remembers nothing else,
   counts its rounds from the first again, and is no newcomer. So even with a list it makes its early
   check-ins, and counts no sightings before its tenth round. Its introducers are drawn from the live

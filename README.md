@@ -67,9 +67,10 @@ Swaps: 129999 started, 113615 answered, 0 answered late, 16002 lost outbound, 18
 - **contacts** gives the shares of all contacts that are dead, or live but across the split.
 - **estimates** gives the share of nodes that have one, and their median. `miss` is the median
   distance from `live`, and `miss90` the 90th percentile. All three interpolate between neighbors.
-- A dead address is **gone** when no list, even a saved one, and no message holds it. If its node
-  comes back first, it's **back in use**, and never counts as gone. "Half", "90%" and "all" are of all
-  that failed.
+- A dead address is **gone** when no list, even a saved one, holds it, and no message holds a copy
+  that will arrive under the age limit. That takes `--max-age` rounds at most. If its node comes back
+  first, it's **back in use**, and never counts as gone. "Half", "90%" and "all" are of all that
+  failed.
 - A swap is **lost halfway** when the partner acted on it and the reply never arrived. It's
   **answered late** when the reply reaches a node that has begun a later round, even at that very
   tick, or has failed and come back. It's **answered** when the reply comes sooner. Unless nodes come
@@ -135,7 +136,7 @@ Addresses of 1,000 nodes that failed at round 40: 1000 back in use
 Swaps: 44999 started, 44234 answered, 393 answered late, 0 lost outbound, 0 lost halfway, 372 under way
 ```
 
-A saved list ages while its node is down, and loses the contacts that pass `--max-age`. So a node
+A saved list ages while its node is down, and loses the contacts that reach `--max-age`. So a node
 that's down for that long comes back knowing nobody.
 
 A saved list counts in no column of a row. But an address in it may yet be reloaded, and so isn't
@@ -157,8 +158,8 @@ and steps, and prints what they did, is only tested. Below, a *tick* is a tenth 
 
 Of one node, whatever messages it gets:
 
-- Its list never exceeds its limit, and never holds its owner, a duplicate or a contact past the age
-  limit.
+- Its list never exceeds its limit, and never holds its owner, a duplicate or a contact that has
+  reached the age limit.
 - Passing an address along never makes it look younger. The sender gives its age as listed, the
   receiver adds the longest that the trip can take, and each tick adds one. While a node holds an
   address, only a message from that address makes it younger.
@@ -168,12 +169,12 @@ Of one node, whatever messages it gets:
 - Its former contacts are the last three different nodes, other than its introducers, that it took
   off its list for silence, and never include itself. Remembering one never gets it listed, passed
   on or sighted.
-- As time passes it loses just the contacts that pass the age limit, and a partner that's still
+- As time passes it loses just the contacts that reach the age limit, and a partner that's still
   silent when the round ends. Any message from the partner, even a request, ends that silence.
 - In a swap it gives up only its partner and the contacts that it sent. It never takes a reply for
   the answer to another swap, even one that's late, repeated or asked for before it last failed.
 - No message makes its list shorter, and a late or repeated reply costs it no contact. Both need a
-  delay within the age limit, and the command refuses any other.
+  delay under the age limit, and the command refuses any other.
 - It counts no sighting in a round that it began with an empty list, or in the eight after it.
 - It records and forgets exactly the sightings that NOTES.md describes, and says that it has no
   estimate exactly when those have too few repeats.
@@ -188,8 +189,9 @@ Of the simulated cluster, through any joins, failures, revivals, churn, splits a
   the right share, and that no message arrives twice, are only tested.
 - Every address in every list is at least as old as the true time since its owner gave that copy
   out. For one in a message or a saved list, that holds as of when it was sent or saved.
-- A dead node that last died longer ago than the age limit is in no live node's list, even one that
-  was reloaded.
+- A node that has been dead for the age limit is in no live node's list, even one that was reloaded,
+  and a search for lingering addresses counts it as gone. That there's a search after every round,
+  and the number of rounds that it reports, are only tested.
 - Replacing nodes never changes how many are live, and a node that was replaced never comes back.
   Churn works out exactly how many are due, fractions included, and never more than are live. That
   this many are replaced before each round is only tested.
@@ -198,7 +200,7 @@ Of the simulated cluster, through any joins, failures, revivals, churn, splits a
   back, so that `revive:100%` misses nobody, is only tested.
 - No swap that a node began before it failed can pass for one that it begins after it comes back.
 - With `--keep-contacts`, a node comes back with just the contacts that it had when it last failed,
-  each older by the time that it was down, less those that this takes past the age limit. Without
+  each older by the time that it was down, less those that this takes to the age limit. Without
   it, no list is saved, and a node comes back knowing nobody. A revival changes no other node, and no
   other saved list.
 - A message that arrives across a split, or for a dead node, changes no node and isn't answered.
@@ -233,6 +235,6 @@ nothing. The proofs don't rule out a crash, and say nothing of a step that doesn
 - The reading of plans and options, that `show` accepts just the nodes that will have joined, and
   that a seed repeats its report.
 - That a stopped run has written its lines so far, and that past failures, replaced nodes and a long
-  memory don't slow a round down, once any saved lists have passed the age limit.
+  memory don't slow a round down, once any saved lists have reached the age limit.
 
 Indexes and arithmetic that aren't proved safe are checked at run time.

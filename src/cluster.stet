@@ -80,6 +80,9 @@ pub type Cluster {
   // Only a dead node has a saved list. It's the one that it had when it last failed, unchanged.
   claim @settings.keeps_contacts or @saved.is_empty()
   claim every address, saved in @saved { @failed_at.get(address) == saved.saved_at }
+  claim every _, saved in @saved {
+    saved.list.max_age == @settings.max_age_rounds * ticks_per_round
+  }
   claim every method {
     every address, saved in @saved {
       (old @saved).get(address) == saved or (old self).list_of(address) == saved.list
@@ -450,8 +453,8 @@ pub fn Cluster.run_round(edit self) {
   for _ in 0..ticks_per_round { @tick() }
   @round += 1
 
-  // A list that was saved longer ago than the age limit has nobody left to reload.
-  @saved.retain((_, saved) => @network.now - saved.saved_at <= saved.list.max_age)
+  // A list that has been saved for the age limit has nobody left to reload.
+  @saved.retain((_, saved) => @network.now - saved.saved_at < saved.list.max_age)
 }
 
 fn Cluster.tick(edit self) {

@@ -53,7 +53,7 @@ fn Cluster.expect_rules(self, now: Int, failed_at: Map<Address, Int>) {
     expect held.size <= @settings.list_limit
     expect Set.of(held.map(contact => contact.address) + [holder]).size == held.size + 1
     for contact in held {
-      expect contact.age <= @settings.max_age_rounds * ticks_per_round
+      expect contact.age < @settings.max_age_rounds * ticks_per_round
       if failed_at.get(contact.address) is some(tick) { expect contact.age >= now - tick }
     }
   }
@@ -450,7 +450,7 @@ test "a revival restores what's left of each node's last list, and changes no ot
         for address in noted.keys() {
           noted[address] = noted[address]
             .map(((contact, age)) => (contact, age + rounds * 10))
-            .filter(((_, age)) => age <= max_age_rounds * 10)
+            .filter(((_, age)) => age < max_age_rounds * 10)
         }
       }
     }
@@ -462,7 +462,7 @@ test "a revival restores what's left of each node's last list, and changes no ot
 }
 
 test "a node that comes back with no contacts left is just as it would be if none were kept" {
-  (rounds_up, rounds_down) = each((0, 0), (25, modest.max_age_rounds + 1))
+  (rounds_up, rounds_down) = each((0, 0), (25, modest.max_age_rounds))
   var clusters =
     [false, true].map(keeps_contacts => Cluster(Settings { ..modest, keeps_contacts }, 11))
   for edit cluster in clusters {

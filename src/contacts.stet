@@ -17,7 +17,7 @@ pub type ContactList {
   claim @contacts.size <= @limit
   claim every contact in @contacts { contact.address != @owner }
   claim @contacts.all_distinct(contact => contact.address)
-  claim every contact in @contacts { contact.age <= @max_age }
+  claim every contact in @contacts { contact.age < @max_age }
   claim every method {
     @owner == old @owner and @limit == old @limit and @max_age == old @max_age
   }
@@ -70,7 +70,7 @@ pub fn ContactList.remove(edit self, address: Address) {
   @contacts.retain(contact => contact.address != address)
 }
 
-// Makes every contact this many ticks older, and retires those that pass the age limit.
+// Makes every contact this many ticks older, and retires those that reach the age limit.
 pub fn ContactList.grow_older(edit self, ticks: Size = 1) {
   claim every contact in @contacts {
     any before in old @contacts {
@@ -80,10 +80,10 @@ pub fn ContactList.grow_older(edit self, ticks: Size = 1) {
     }
   }
 
-  claim every before in old @contacts { before.age + ticks > @max_age or @has(before.address) }
+  claim every before in old @contacts { before.age + ticks >= @max_age or @has(before.address) }
 
   max_age = @max_age
-  @contacts.retain(contact => contact.age + ticks <= max_age)
+  @contacts.retain(contact => contact.age + ticks < max_age)
   for edit contact in @contacts { contact.age += ticks }
 }
 
@@ -103,12 +103,12 @@ pub fn ContactList.merge(edit self, received: [Contact], given: [Address]) {
   // While there's room, nothing is replaced, and nothing of use is turned away.
   claim if @contacts.size < @limit { @contacts[..old @contacts.size] == old @contacts }
   claim @contacts.size == @limit or every contact in received {
-    contact.address == @owner or contact.age > @max_age or @has(contact.address)
+    contact.address == @owner or contact.age >= @max_age or @has(contact.address)
   }
 
   // The first one gets a place if any is free.
   claim if old @contacts.size < @limit and received.first() is some(first) {
-    first.address == @owner or first.age > @max_age or @has(first.address)
+    first.address == @owner or first.age >= @max_age or @has(first.address)
   }
 
   // An address that went both ways stays, or both nodes might drop it.
@@ -126,7 +126,7 @@ pub fn ContactList.merge(edit self, received: [Contact], given: [Address]) {
         or given.has(before.address) and every other in received { other.address != before.address }
     }
 
-    if contact.address == @owner or contact.age > @max_age or @has(contact.address) { continue }
+    if contact.address == @owner or contact.age >= @max_age or @has(contact.address) { continue }
     if @contacts.size < @limit {
       @contacts.push(contact)
     } else if next_place(@contacts, edit spare) is some(place) {
@@ -161,7 +161,7 @@ pub spec fn is_left_after(left: [Contact], list: ContactList, ticks: Int) -> Boo
     }
   })
     and every before in list.contacts {
-      (before.age + ticks <= list.max_age) == left.any(contact => contact.address == before.address)
+      (before.age + ticks < list.max_age) == left.any(contact => contact.address == before.address)
     }
 }
 

@@ -19,12 +19,12 @@ test "a list turns away its owner, duplicates, stale contacts and what doesn't f
     contact(0, 1),
     contact(1, 5),
     contact(1, 2),
-    contact(2, 11),
-    contact(3, 10),
+    contact(2, 10),
+    contact(3, 9),
     contact(4, 0),
     contact(5, 0),
   ])
-  expect with_ages(list.contacts) == [(1, 5), (3, 10), (4, 0)]
+  expect with_ages(list.contacts) == [(1, 5), (3, 9), (4, 0)]
 }
 
 test "free places are filled before a contact that was given away is replaced" {
@@ -49,10 +49,10 @@ test "what was given first is replaced first" {
   expect with_ages(list.contacts) == [(1, 1), (4, 4), (3, 3)]
 }
 
-test "a contact is retired once it passes the age limit" {
-  var list = list_of([contact(1, 9), contact(2, 10)])
+test "a contact is retired once it reaches the age limit" {
+  var list = list_of([contact(1, 8), contact(2, 9)])
   list.grow_older()
-  expect with_ages(list.contacts) == [(1, 10)]
+  expect with_ages(list.contacts) == [(1, 9)]
 }
 
 test "the first of equally old contacts is the oldest" {
@@ -68,9 +68,9 @@ test "a pick has as many different contacts as it can, but none that's excluded"
 }
 
 test "a saved list keeps its order, and ages by the time since it was saved" {
-  saved = SavedList { list: list_of([contact(3, 7), contact(1, 10), contact(2, 1)]), saved_at: 50 }
-  expect with_ages(saved.as_of(50).contacts) == [(3, 7), (1, 10), (2, 1)]
-  expect with_ages(saved.as_of(53).contacts) == [(3, 10), (2, 4)]
+  saved = SavedList { list: list_of([contact(3, 6), contact(1, 9), contact(2, 1)]), saved_at: 50 }
+  expect with_ages(saved.as_of(50).contacts) == [(3, 6), (1, 9), (2, 1)]
+  expect with_ages(saved.as_of(53).contacts) == [(3, 9), (2, 4)]
   expect with_ages(saved.as_of(54).contacts) == [(2, 5)]
-  expect saved.as_of(each(60, 1 << 50)).contacts.is_empty()
+  expect saved.as_of(each(59, 1 << 50)).contacts.is_empty()
 }

@@ -60,7 +60,13 @@ pub fn Lingering.note_revived(edit self, addresses: [Address]) {
   }
 }
 
-// Call this after each round. A copy in a message or a saved list counts, since it may yet land in
+spec fn Lingering.holds_no_long_dead(self, whole: Cluster) -> Bool {
+  every address, _ in @remaining {
+    address < @is_held.size and not (@is_held[address] and whole.is_long_dead(address))
+  }
+}
+
+// Call this after each round. A copy in a message or a saved list counts while it may yet land in
 // a live node's list.
 pub fn Lingering.observe(edit self, whole: Cluster) {
   // No address still lingers once its node has been dead for the age limit.
@@ -72,16 +78,26 @@ pub fn Lingering.observe(edit self, whole: Cluster) {
   @is_held.grow_to(whole.members.size, false)
   for address, _ in @remaining { @is_held[address] = false }
   for holder in whole.live {
+    invariant @holds_no_long_dead(whole)
+
     for contact in whole.live_node(holder).list.contacts { @is_held[contact.address] = true }
   }
 
   for _, saved in whole.saved {
+    invariant @holds_no_long_dead(whole)
+
     for contact in saved.as_of(whole.network.now).contacts { @is_held[contact.address] = true }
   }
 
   whole.network.each_in_flight(message => {
-    @is_held[message.from] = true
-    for contact in message.contacts { @is_held[contact.address] = true }
+    invariant @holds_no_long_dead(whole)
+
+    if whole.settings.survives_trip(0) { @is_held[message.from] = true }
+    for contact in message.contacts {
+      invariant @holds_no_long_dead(whole)
+
+      if whole.settings.survives_trip(contact.age) { @is_held[contact.address] = true }
+    }
   })
 
   for address, death in @remaining {

@@ -1,5 +1,5 @@
 import ./cluster { Cluster }
-import ./contacts { Address }
+import ./contacts { Address, Contact, Positive }
 import ./network { Percent }
 import ./node { Settings }
 
@@ -30,8 +30,12 @@ const settings = Settings {
 fn is_anywhere(address: Address, whole: Cluster) -> Bool {
   var found = whole.members.any(member => member.node is some(live) and live.list.has(address))
   whole.network.each_in_flight(message => {
-    if message.from == address or message.contacts.any(contact => contact.address == address) {
-      found = true
+    // The sender's own address goes at age 0, and each is charged the longest delay as it arrives.
+    for sent in message.contacts + [Contact { address: message.from, age: 0 }] {
+      arrival_age = sent.age + whole.settings.max_delay_ticks
+      if sent.address == address and arrival_age < whole.settings.max_age_rounds * 10 {
+        found = true
+      }
     }
   })
 
@@ -98,7 +102,9 @@ test "failures and churn that overlap are each followed until their addresses ar
   seed: u32,
   events: Events,
 ) {
-  var whole = Cluster(Settings { ..settings, keeps_contacts: each(false, true) }, seed)
+  max_age_rounds: Positive = each(2, 10)
+  keeps_contacts = each(false, true)
+  var whole = Cluster(Settings { ..settings, max_age_rounds, keeps_contacts }, seed)
   var lingering = Lingering(), steps = List<Followed>()
   start: List<Event> = [:join, :join, :run, :churn, :run, :run, :fail_nodes(50)]
   for event in start + events {

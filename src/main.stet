@@ -15,10 +15,10 @@ data Options {
   steps: List<Text>,
   contacts: Positive = 20,  // the most contacts in a list
   swap: Positive?,  // the most addresses sent each way in a swap (default: a third of a list)
-  max_age: Positive?,  // retire a contact that's older than N rounds (default: twice --contacts)
+  max_age: Positive?,  // retire a contact once it's N rounds old (default: twice --contacts)
   memory: Positive = 30,  // remember sightings for N rounds
   min_repeats: Positive = 10,  // the repeated sightings that an estimate needs
-  delay: Positive = 3,  // a message takes 1 to N ticks, of which a round has 10
+  delay: Positive = 3,  // a message takes 1 to N ticks (10 a round); must be under the age limit
   keep_contacts: Bool,  // a revived node reloads its list, aged by the time that it was down
   row_every: Positive = 10,  // print a row every N rounds
   seed: Int = 1,  // the same seed gives the same report
@@ -44,8 +44,11 @@ fn Options.settings(self) -> Settings {
   max_age_rounds = @max_age
     else Positive.of(2 * @contacts)
     else fail cli.invalid("shuffle", "with this many --contacts, give --max-age too")
-  if @delay > max_age_rounds * ticks_per_round {
-    fail cli.invalid("shuffle", "with this --delay, every address would arrive past --max-age")
+  if @delay >= max_age_rounds * ticks_per_round {
+    fail cli.invalid(
+      "shuffle",
+      "with this --delay, every address would arrive at or past --max-age",
+    )
   }
 
   Settings {

@@ -92,7 +92,7 @@ test "a mistake is refused before anything runs" with scenarios {
   with_tool(() => {
     expect run_command("join:5 run:5 heal") == refused("step 3, heal: the cluster isn't split")
     expect run_command("--max-age 1 --delay 11 join:5")
-      == refused("with this --delay, every address would arrive past --max-age (see --help)")
+      == refused("with this --delay, every address would arrive at or past --max-age (see --help)")
     expect run_command("--contacts 1000000000 join:5")
       == refused("with this many --contacts, give --max-age too (see --help)")
     expect run_command("--contacts 0 join:5").exit_code == 2
@@ -445,14 +445,14 @@ test "a lone node has no list to reload" with scenarios {
   })
 }
 
-test "a saved list ages while its node is down, and loses what passes the age limit"
+test "a saved list ages while its node is down, and loses what reaches the age limit"
     with scenarios {
   with_tool(() => {
     // When it fails, node 1 knows 4 (0.6), 10 (1.0), 3 (2.7) and 2 (3.4). The limit is 8 rounds.
     (rounds, known) = each(
       (1, "4 (1.6), 10 (2.0), 3 (3.7), 2 (4.4)"),
       (5, "4 (5.6), 10 (6.0), 3 (7.7)"),
-      (7, "4 (7.6), 10 (8.0)"),
+      (7, "4 (7.6)"),
       (8, "nobody"),
     )
     steps = "--keep-contacts --contacts 4 join:12 run:20 fail:50% run:{rounds} revive:100% show:1"

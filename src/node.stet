@@ -30,6 +30,11 @@ pub data Settings {
   keeps_contacts: Bool = false,  // whether a node that comes back reloads its list
 }
 
+// Says whether an address that's sent at this age is still under the age limit when it arrives.
+pub fn Settings.survives_trip(self, age: Size) -> Bool {
+  age < @max_age_rounds * ticks_per_round - @max_delay_ticks
+}
+
 pub type Kind = request | reply
 
 // A message also stands for its sender's own address, at age 0. `round` is the round in which the
@@ -227,7 +232,7 @@ pub fn Node.tick(edit self, edit rng: random.Rng) -> Message? {
   }
 
   claim every before in old @list.contacts {
-    @list.has(before.address) == (before.age < @list.max_age and retired != before.address)
+    @list.has(before.address) == (before.age + 1 < @list.max_age and retired != before.address)
   }
 
   // A contact that leaves for its silence alone becomes the latest former contact, unless it's an
@@ -235,7 +240,7 @@ pub fn Node.tick(edit self, edit rng: random.Rng) -> Message? {
   claim if retired is some(partner)
       and not @introducers.has(partner)
       and (old @list.contacts).any(
-        before => before.address == partner and before.age < @list.max_age
+        before => before.address == partner and before.age + 1 < @list.max_age
       ) {
     @former_contacts
       == (old @former_contacts).filter(former => former != partner).last_items(2) + [partner]
@@ -338,9 +343,9 @@ pub fn Node.receive(edit self, message: Message, edit rng: random.Rng) -> Messag
   }
 
   // A reply that's late or repeated costs the node no contact, and ends no swap. (If the longest
-  // delay were past the age limit, which the command refuses, any message would retire its sender.)
+  // delay reached the age limit, which the command refuses, any message would retire its sender.)
   spec is_late = message.kind == :reply and not answers(message, old @pending, old @life)
-  claim if is_late and @settings.max_delay_ticks <= @list.max_age {
+  claim if is_late and @settings.max_delay_ticks < @list.max_age {
     every before in old @list.contacts { @list.has(before.address) }
   }
 
@@ -364,7 +369,7 @@ pub fn Node.receive(edit self, message: Message, edit rng: random.Rng) -> Messag
     before.address == message.from or traded.has(before.address) or @list.contacts.has(before)
   }
 
-  claim if @settings.max_delay_ticks <= @list.max_age {
+  claim if @settings.max_delay_ticks < @list.max_age {
     @list.contacts.size >= old @list.contacts.size
   }
 
@@ -378,11 +383,11 @@ pub fn Node.receive(edit self, message: Message, edit rng: random.Rng) -> Messag
   claim @former_contacts == old @former_contacts
 
   // Once it has warmed up, it sights each address that's passed to it, unless that's its own or
-  // arrives past the age limit.
+  // has reached the age limit when it arrives.
   claim @sightings.seen.items()
     == old @sightings.seen.items() + sightings_in(
       message.contacts
-        .filter(contact => contact.age <= @list.max_age - @settings.max_delay_ticks)
+        .filter(contact => contact.age < @list.max_age - @settings.max_delay_ticks)
         .map(contact => contact.address),
       @list.owner,
       @round(),
@@ -400,7 +405,7 @@ pub fn Node.receive(edit self, message: Message, edit rng: random.Rng) -> Messag
       and every contact in reply.contacts { (old @list.contacts).has(contact) }
   }
 
-  passed = after_transit(message.contacts, @settings.max_delay_ticks, @list.max_age)
+  passed = after_transit(message.contacts, @settings)
 
   @record_sightings(passed)
   if @introducers.has(message.from) or @former_contacts.has(message.from) { @is_introduced = true }
@@ -433,7 +438,7 @@ pub fn Node.receive(edit self, message: Message, edit rng: random.Rng) -> Messag
 
       // A partner gives up its place in a swap, but not to a reply that answers none.
       if given is none and was_listed { @list.merge([sender], []) }
-      prove if is_late and @settings.max_delay_ticks <= @list.max_age {
+      prove if is_late and @settings.max_delay_ticks < @list.max_age {
         every before in old @list.contacts { @list.has(before.address) }
       }
 
@@ -479,13 +484,13 @@ fn Node.finish_swap(edit self, reply: Message) -> List<Address>? {
 
 // A node can't tell how long a message took, so it assumes the longest. Otherwise an address that
 // kept moving would age more slowly than one that stayed put.
-fn after_transit(sent: [Contact], max_delay: Positive, max_age: Size) -> List<Contact> {
+fn after_transit(sent: [Contact], settings: Settings) -> List<Contact> {
   claim result.map(contact => contact.address)
-    == sent.filter(contact => contact.age <= max_age - max_delay).map(contact => contact.address)
+    == sent.filter(contact => settings.survives_trip(contact.age)).map(contact => contact.address)
 
   sent
-    .filter(contact => contact.age <= max_age - max_delay)
-    .map(contact => Contact { ..contact, age: contact.age + max_delay })
+    .filter(contact => settings.survives_trip(contact.age))
+    .map(contact => Contact { ..contact, age: contact.age + settings.max_delay_ticks })
 }
 
 fn addresses_of(offered: [Contact]) -> List<Address> { offered.map(contact => contact.address) }

@@ -94,10 +94,10 @@ test "only an address's owner can renew it" {
   expect with_ages(node.list.contacts).has((2, 3))
 }
 
-test "an address that passes the age limit on its way is dropped" {
+test "an address that reaches the age limit on its way is dropped" {
   var rng = random.new(0), node = Node(0, small, [], 0)
   _ = node.receive(
-    message(:reply, 1, [contact(2, 98), contact(3, 97), contact(4, 1 << 56)]),
+    message(:reply, 1, [contact(2, 97), contact(3, 96), contact(4, 1 << 56)]),
     edit rng,
   )
   expect node.known() == [1, 3]
@@ -241,7 +241,7 @@ test "nodes that joined together each check in once in 20 rounds, and at differe
   expect Set.of(checked_in).size == 20
 }
 
-test "an address that passes the age limit on its way is no sighting, but one that doesn't fit is" {
+test "an address that reaches the age limit on its way is no sighting, but one that doesn't fit is" {
   var rng = random.new(0), node = Node(0, small, [], 0)
   for _ in 0..=warm_up_rounds {
     _ = node.receive(message(:reply, 1, []), edit rng)
@@ -249,8 +249,8 @@ test "an address that passes the age limit on its way is no sighting, but one th
   }
 
   passed: List<Contact> = [
-    contact(2, 98),
-    contact(3, 97),
+    contact(2, 97),
+    contact(3, 96),
     contact(4, 0),
     contact(5, 0),
     contact(6, 0),
@@ -309,15 +309,15 @@ test "a node remembers the last three that it retired for silence, other than in
   expect node.former_contacts == [2, 4, 3] and node.known() == [2]
 }
 
-test "a silent partner that passes the age limit first isn't a former contact" {
+test "a silent partner that reaches the age limit first isn't a former contact" {
   // At an age of 77 it reaches the limit of 100 just as its swap is given up.
-  age: Size = each(77, 78)
+  age: Size = each(76, 77)
   var rng = random.new(0), node = Node(0, small, [], 0)
   _ = node.receive(message(:reply, 1, [contact(2, age)]), edit rng)
   expect node.next_request(edit rng)?.to == 2
   _ = node.next_request(edit rng)
   expect node.known() == [1]
-  expect node.former_contacts.has(2) == (age == 77)
+  expect node.former_contacts.has(2) == (age == 76)
 }
 
 test "a node draws evenly from its introducers, if it has any, and its former contacts" {
@@ -367,8 +367,8 @@ test "a node that starts over checks in until it hears from an introducer or a f
   }
 }
 
-test "a node starts over if its last contact passes the age limit just as the round begins" {
-  age: Size = each(90, 91)
+test "a node starts over if its last contact reaches the age limit just as the round begins" {
+  age: Size = each(89, 90)
   var rng = random.new(0), node = Node(0, small, [], 0)
   for _ in 0..12 {
     _ = node.receive(message(:reply, 1, []), edit rng)
@@ -379,7 +379,7 @@ test "a node starts over if its last contact passes the age limit just as the ro
   node.list.merge([contact(2, age)], [])
   _ = node.next_request(edit rng)
   _ = node.receive(message(:request, 1, [contact(3, 0)]), edit rng)
-  expect node.sightings.addresses().is_empty() == (age == 91)
+  expect node.sightings.addresses().is_empty() == (age == 90)
 }
 
 type Rounds = Int where 1 <= it <= 14

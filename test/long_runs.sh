@@ -22,7 +22,7 @@ expect_quick "churn, after a mass replacement" --every 1000000 \
   join:500000 churn:100% run:1 fail:100% join:10 churn:10% run:100000
 expect_quick "many steps of churn" join:10 $(repeated 'churn:50% run:5')
 
-# Nor through saved lists that were empty, or that have passed the age limit.
+# Nor through saved lists that were empty, or that have reached the age limit.
 expect_quick "empty saved lists" --keep-contacts \
   join:500000 fail:100% join:10 $(repeated 'join:1 run:1 fail:10%')
 expect_quick "old saved lists" --keep-contacts --every 1000000 \
