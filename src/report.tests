@@ -45,6 +45,34 @@ test "addresses that are back in use are neither gone nor lingering" {
     .ends_with(": 3 back in use")
 }
 
+type Few = Int where 0 <= it <= 30
+type Times = List<Few> where it.size <= 30
+
+// Returns what a lingering line says after its colon.
+fn fates_in(outcome: Outcome) -> Text {
+  linger_line(outcome).cut_text(": ").1 else panic("no colon")
+}
+
+test "a line says as much of the addresses that stayed dead, however many others came back" (
+  times: Times,
+  lingering: Few,
+  back_in_use: Few,
+) {
+  dead = times.size + lingering
+  if dead == 0 { return }
+  alone = Outcome { round: 3, failed: dead, lasted: times.sorted() }
+  beside = fates_in(Outcome { ..alone, failed: dead + back_in_use, back_in_use })
+  opening = if back_in_use > 0 { "{back_in_use} back in use; of the other {dead}, " } else { "" }
+  expect beside == opening + fates_in(alone)
+
+  // No address goes unmentioned.
+  expect if lingering > 0 {
+    beside.ends_with("{lingering} still lingering at the end")
+  } else {
+    times.max() is some(longest) and beside.contains("all gone after {longest} round")
+  }
+}
+
 expect linger_line(Outcome { cause: :churn, round: 7, failed: 1 })
   == "Addresses of 1 node that churn replaced from round 7: 1 still lingering at the end"
 
