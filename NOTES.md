@@ -95,7 +95,7 @@
 - Copies of its address keep their ages, and count as live again. It answers requests as usual. A
   reply to a swap that it began before it failed is late, whatever the delay.
 - If its address was already gone, its failure's lingering line is unchanged. Otherwise that line
-  counts it as `back in use`, and never as gone, and the shares are still of all that failed. If it
+  counts it as `back in use`, and never as gone, and the line's shares are of the others. If it
   dies again, it's timed afresh in the line of the step that stopped it.
 - A row is printed every `--every` rounds, and at the end of each `run`.
 - Settings that defeat the protocol still run, and the report shows the result. `--contacts 1` or

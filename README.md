@@ -47,17 +47,17 @@ round side    live islands  least  mean most    sd    dead cut-off    have  medi
 -- the network split, with 150 nodes on side B
   120    A     350       1      7  18.2   29   4.0      0%    8.3%    100%     502   43.4%   64.9%
   120    B     150       1      3  10.2   21   3.6      0%   44.4%    100%     502  234.3%  311.7%
-  140    A     350       1     11  20.0   32   3.5      0%      0%    100%     388   11.1%   26.6%
-  140    B     150       1      8  19.9   41   5.4      0%      0%   98.0%     229   52.7%   90.0%
-  160    A     350       1     13  20.0   30   3.1      0%      0%    100%     356    4.0%   12.3%
-  160    B     150       1     11  20.0   32   4.0      0%      0%    100%     153    4.0%   10.0%
+  140    A     350       1     12  20.0   34   3.5      0%      0%    100%     387   10.9%   26.6%
+  140    B     150       1      7  19.9   41   5.6      0%      0%   98.0%     227   51.3%   90.3%
+  160    A     350       1     11  20.0   32   3.4      0%      0%    100%     355    4.7%   11.7%
+  160    B     150       1     10  20.0   30   4.1      0%      0%    100%     153    4.0%    9.3%
 -- the split healed
-  180  all     500       1     11  20.0   28   2.9      0%      0%    100%     443   11.7%   32.6%
-  200  all     500       1     12  20.0   29   2.9      0%      0%    100%     510    5.4%   14.2%
-  220  all     500       1     12  20.0   31   3.1      0%      0%    100%     507    5.2%   13.6%
+  180  all     500       1     12  20.0   29   2.9      0%      0%    100%     447   11.2%   35.0%
+  200  all     500       1     13  20.0   32   2.9      0%      0%    100%     516    5.6%   13.8%
+  220  all     500       1     11  20.0   30   3.0      0%      0%    100%     511    5.6%   13.4%
 
 Addresses of 500 nodes that failed at round 40: half gone after 28 rounds, 90% gone after 31 rounds, all gone after 35 rounds
-Swaps: 129999 started, 113615 answered, 0 answered late, 16002 lost outbound, 187 lost halfway, 195 under way
+Swaps: 129999 started, 113662 answered, 0 answered late, 15963 lost outbound, 187 lost halfway, 187 under way
 ```
 
 - **islands** counts the groups of nodes that have no contact between them. It leaves out a group
@@ -69,8 +69,8 @@ Swaps: 129999 started, 113615 answered, 0 answered late, 16002 lost outbound, 18
   distance from `live`, and `miss90` the 90th percentile. All three interpolate between neighbors.
 - A dead address is **gone** when no list, even a saved one, holds it, and no message holds a copy
   that will arrive under the age limit. That takes `--max-age` rounds at most. If its node comes back
-  first, it's **back in use**, and never counts as gone. "Half", "90%" and "all" are of all that
-  failed.
+  first, it's **back in use**, and never counts as gone. "Half", "90%" and "all" are shares of
+  the addresses that aren't back in use.
 - A swap is **lost halfway** when the partner acted on it and the reply never arrived. It's
   **answered late** when the reply reaches a node that has begun a later round, even at that very
   tick, or has failed and come back. It's **answered** when the reply comes sooner. Unless nodes come
@@ -109,7 +109,7 @@ round side    live islands  least  mean most    sd    dead cut-off    have  medi
   180  all     850       1      1  19.4   29   3.9    2.8%      0%   93.9%     892    8.4%   25.1%
 
 Addresses of 317 nodes that churn replaced from round 40: half gone after 23 rounds, 46 still lingering at the end
-Addresses of 200 nodes that failed at round 100: half gone after 25 rounds, 49 back in use
+Addresses of 200 nodes that failed at round 100: 49 back in use; of the other 151, half gone after 25 rounds, 90% gone after 27 rounds, all gone after 29 rounds
 Swaps: 166999 started, 154629 answered, 0 answered late, 11868 lost outbound, 176 lost halfway, 326 under way
 ```
 

@@ -116,7 +116,10 @@ pub fn Lingering.outcomes(self) -> List<Outcome> {
     .map(outcome => Outcome { ..outcome, lasted: outcome.lasted.sorted() })
 }
 
-// Returns the rounds that it took for at least this share of the addresses to go, if they have.
+pub fn Outcome.not_back_in_use(self) -> Int { @failed - @back_in_use }
+
+// Of the addresses that aren't back in use, returns the rounds that it took for at least this share
+// to go, if they have.
 pub fn Outcome.gone_after(self, percent: Int) -> Int? {
-  @lasted.get((@failed * percent).ceil_div(100) - 1)
+  @lasted.get((@not_back_in_use() * percent).ceil_div(100) - 1)
 }

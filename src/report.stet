@@ -75,9 +75,14 @@ pub fn linger_line(outcome: Outcome) -> Text {
     }
   }
 
-  if outcome.back_in_use > 0 { parts.push("{outcome.back_in_use} back in use") }
-  remaining = outcome.failed - outcome.lasted.size - outcome.back_in_use
+  others = outcome.not_back_in_use()
+  remaining = others - outcome.lasted.size
   if remaining > 0 { parts.push("{remaining} still lingering at the end") }
+  if outcome.back_in_use > 0 {
+    of_others = if others > 0 { "; of the other {others}" } else { "" }
+    parts.insert(0, "{outcome.back_in_use} back in use{of_others}")
+  }
+
   fate = match outcome.cause {
     :failure => "failed at"
     :churn => "churn replaced from"

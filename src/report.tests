@@ -40,9 +40,14 @@ test "addresses that are still about aren't reported as gone" {
 
 test "addresses that are back in use are neither gone nor lingering" {
   expect linger_line(Outcome { round: 3, failed: 10, lasted: [1, 2, 3, 4, 5, 6], back_in_use: 3 })
-    .ends_with(": half gone after 5 rounds, 3 back in use, 1 still lingering at the end")
-  expect linger_line(Outcome { round: 3, failed: 4, lasted: [1], back_in_use: 3 })
-    .ends_with(": 3 back in use")
+    .ends_with(
+      ": 3 back in use; of the other 7, half gone after 4 rounds, 1 still lingering at the end"
+    )
+  expect linger_line(Outcome { round: 3, failed: 4, lasted: [1], back_in_use: 3 }).ends_with(
+    ": 3 back in use; of the other 1, half gone after 1 round, 90% gone after 1 round, "
+      + "all gone after 1 round"
+  )
+  expect linger_line(Outcome { round: 3, failed: 4, back_in_use: 4 }).ends_with(": 4 back in use")
 }
 
 type Few = Int where 0 <= it <= 30

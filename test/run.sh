@@ -51,7 +51,7 @@ expect_row 625 all "live == 500 && $settled"
 expect_row 240 all 'live == 1000 && islands == 1 && dead + 0 > 1 && dead + 0 < 5 && miss < 15'
 expect_row 320 all "live == 1000 && $settled"
 grep -q '^Addresses of 500 nodes that churn replaced from round 40: .* all gone after' out
-grep -q '^Addresses of 300 nodes that failed at round 240: .* back in use$' out
+grep -q '^Addresses of 300 nodes that failed at round 240: 299 back in use; .* all gone after' out
 
 # A large cluster is replaced whole, and then restarts whole during a split.
 "$PROGRAM" join:200000 churn:100% run:2 churn:0% split:25% fail:100% revive:100% run:1 > out
@@ -70,7 +70,8 @@ expect_row 45 all 'islands == 1 && least > 0 && sd < 3.5 && have == "0%"'
 "$PROGRAM" --keep-contacts join:20000 run:15 fail:100% run:10 revive:50% run:1 run:30 > out
 expect_row 26 all 'live == 10000 && dead + 0 > 30'
 expect_row 56 all 'live == 10000 && dead == "0%"'
-grep -q '^Addresses of 20,000 nodes that failed at round 15: half gone .* 10000 back in use$' out
+grep -q '^Addresses of 20,000 nodes that failed at round 15: 10000 back in use; ' out
+grep -q '; of the other 10000, half gone .* all gone after 40 rounds$' out
 
 # Each setting at its largest.
 most=1000000000
