@@ -411,6 +411,49 @@ test "a node sights all that it's passed, except in the nine rounds from each em
   }
 }
 
+type Phase = Int where 0 <= it <= 9
+type Gap = Int where 1 <= it <= 90
+type Gaps = List<Gap> where it.size <= 12
+
+// Its list is too long to run out, so it never starts over.
+fn well_connected(introducers: [Address], phase: Phase) -> Node {
+  roomy = Settings { ..small, list_limit: 200, max_age_rounds: 1000, memory_rounds: 1000 }
+  var node = Node(0, roomy, introducers, phase)
+  node.list.merge(List.filled_by(150, at => contact(Size(100 + at), 0)), [])
+  node
+}
+
+// This notes the tick of each message, and looks back over the notes as each round begins.
+test "a node sights all that it's passed, except in the nine rounds after five without a message" (
+  seed: u32,
+  phase: Phase,
+  gaps: Gaps,
+) {
+  var rng = random.new(seed), node = well_connected([9], phase)
+  var now: Int = phase, heard_at = List<Int>(), counts_from = 10, sighted = List<Sighting>()
+  for gap in gaps + List.filled(12, Gap(10)) {
+    for _ in 0..gap {
+      _ = node.tick(edit rng)
+      now += 1
+
+      // Its first whole round begins at tick 10.
+      if now % 10 == 0 and now >= 60 and not heard_at.any(tick => now - 50 <= tick < now) {
+        counts_from = now / 10 + 9
+      }
+    }
+
+    // A reply to round 0 is late, and a message counts even if it passes nothing.
+    passed = List.filled(rng.below(3), contact(2, 0))
+    _ = node.receive(message(Kind.all[rng.below(2)], 1, passed), edit rng)
+    heard_at.push(now)
+    if now / 10 >= counts_from {
+      sighted += passed.map(one => Sighting { address: one.address, round: now / 10 })
+    }
+
+    expect node.sightings.seen.map(sighting => sighting) == sighted
+  }
+}
+
 test "a node swaps from a list that it reloaded, but still checks in early and warms up" (
   seed: u32,
 ) {
