@@ -27,6 +27,7 @@
 12. A node never comes back with a contact that it didn't have when it last failed.
 13. A `revive` step changes no list but those of the nodes that come back.
 14. Without `--keep-contacts`, no list is saved, so nothing in a report depends on one.
+15. After five whole rounds without a message, a node counts no sighting in the next nine.
 
 ## Other rules
 - A round is 10 ticks. Nodes start their rounds at different ticks, and share no clock.
@@ -48,6 +49,11 @@
   round's stale and silent contacts. That round counts as its first again for the early check-ins
   and for sightings. It keeps its earlier sightings, and its check-in of every 20 rounds stays where
   it was.
+- A node that begins a round having received no message in the five whole rounds before it counts no
+  sightings in that round or the next eight. Any request or reply counts, even a late one, and one
+  that arrives at the very tick that a round begins belongs to that round. The ticks before a node's
+  first round aren't a whole round. This isn't starting over, so it changes no check-in, contact or
+  earlier sighting.
 - A cluster is usually one island again within 40 rounds of an outage's end, but that isn't promised.
   A small island only rejoins when a check-in happens to draw a live node outside it. After
   `join:1000 run:40 fail:50% run:60 loss:100% run:25 loss:0%` it takes 12 rounds on the default seed,

@@ -8,7 +8,8 @@ To find its way back after an outage or a split, a node now and then checks in w
 introducers that it joined through, or one of its *former contacts*, the last three that it retired
 for silence. A survivor that remembers only dead nodes, and that nobody calls, stays alone. A node
 that begins a round with an empty list *starts over*: like a new one, it counts no sightings for
-nine rounds, while its list fills up.
+nine rounds, while its list fills up. One that has had no message for five whole rounds also counts
+none for the next nine, since an outage drains lists long before it empties them.
 
 ## Running it
 
@@ -41,16 +42,16 @@ round side    live islands  least  mean most    sd    dead cut-off    have  medi
    20  all    1000       1     10  20.0   38   3.7      0%      0%   38.0%     919   16.5%   41.0%
    40  all    1000       1     13  20.0   29   2.6      0%      0%    100%    1021    8.1%   20.9%
 -- 500 nodes failed
-   60  all     500       1      5  15.5   29   4.3   20.8%      0%    100%    1014  102.8%  163.4%
-   80  all     500       1      9  20.0   32   3.7      0%      0%    100%     602   20.4%   43.6%
-  100  all     500       1     13  20.0   29   2.8      0%      0%    100%     510    6.0%   15.4%
+   60  all     500       1      5  15.5   29   4.3   20.8%      0%   99.4%    1013  102.6%  162.7%
+   80  all     500       1      9  20.0   32   3.7      0%      0%   99.4%     602   20.4%   43.7%
+  100  all     500       1     13  20.0   29   2.8      0%      0%    100%     510    6.0%   15.2%
 -- the network split, with 150 nodes on side B
   120    A     350       1      7  18.2   29   4.0      0%    8.3%    100%     502   43.4%   64.9%
-  120    B     150       1      3  10.2   21   3.6      0%   44.4%    100%     502  234.3%  311.7%
+  120    B     150       1      3  10.2   21   3.6      0%   44.4%    100%     497  231.3%  322.1%
   140    A     350       1     12  20.0   34   3.5      0%      0%    100%     387   10.9%   26.6%
-  140    B     150       1      7  19.9   41   5.6      0%      0%   98.0%     227   51.3%   90.3%
+  140    B     150       1      7  19.9   41   5.6      0%      0%   68.7%     209   39.3%  105.7%
   160    A     350       1     11  20.0   32   3.4      0%      0%    100%     355    4.7%   11.7%
-  160    B     150       1     10  20.0   30   4.1      0%      0%    100%     153    4.0%    9.3%
+  160    B     150       1     10  20.0   30   4.1      0%      0%    100%     152    4.0%   10.7%
 -- the split healed
   180  all     500       1     12  20.0   29   2.9      0%      0%    100%     447   11.2%   35.0%
   200  all     500       1     13  20.0   32   2.9      0%      0%    100%     516    5.6%   13.8%
@@ -104,7 +105,7 @@ round side    live islands  least  mean most    sd    dead cut-off    have  medi
 -- 200 nodes failed
   120  all     800       1      0  18.4   35   4.5    7.0%      0%   92.8%    1043   30.4%   57.7%
 -- 50 nodes came back
-  140  all     850       1      0  19.4   33   4.1    2.7%      0%   88.5%     905    9.8%   26.8%
+  140  all     850       1      0  19.4   33   4.1    2.7%      0%   88.4%     905    9.8%   26.8%
   160  all     850       1      1  19.4   36   3.9    2.7%      0%   93.9%     905    9.1%   23.4%
   180  all     850       1      1  19.4   29   3.9    2.8%      0%   93.9%     892    8.4%   25.1%
 
@@ -176,6 +177,7 @@ Of one node, whatever messages it gets:
 - No message makes its list shorter, and a late or repeated reply costs it no contact. Both need a
   delay under the age limit, and the command refuses any other.
 - It counts no sighting in a round that it began with an empty list, or in the eight after it.
+- After five whole rounds without a message, it counts no sighting in the next nine.
 - It records and forgets exactly the sightings that NOTES.md describes, and says that it has no
   estimate exactly when those have too few repeats.
 - If one in N pairs of its sightings are of the same address, it estimates N other nodes, to the

@@ -20,6 +20,10 @@ const max_former_contacts = 3
 // a tiny cluster. So a node that's new, or has started over, counts no sightings for this long.
 pub const warm_up_rounds = 9
 
+// An outage drains lists long before it empties them. So a node that has heard nothing for this
+// many whole rounds holds off its sightings too, though it doesn't start over.
+const max_silent_rounds = 5
+
 pub data Settings {
   list_limit: Positive,
   swap_size: Positive,
@@ -60,6 +64,8 @@ pub type Node {
   former_contacts: List<Address>,  // those retired for silence, with the latest last
   first_round: Size,  // 1, or the last round that began with an empty list
   is_introduced: Bool,  // whether it has heard from an introducer or former contact since
+  last_heard_round: Size,  // 0, or the round in which the latest message came
+  last_isolated_round: Size,  // 0, or the last round that began after too many without a message
   sightings: Sightings,
   ticks: Size,
   pending: Swap?,
@@ -71,6 +77,10 @@ pub type Node {
   // It has no sighting from the round in which it started over, or from the eight after it.
   claim every sighting in @sightings.seen.items() {
     sighting.round < @first_round or sighting.round > @first_round + 8
+  }
+  // Nor from a round that followed five without a message, or from the eight after it.
+  claim every sighting in @sightings.seen.items() {
+    sighting.round < @last_isolated_round or sighting.round > @last_isolated_round + 8
   }
   claim @former_contacts.size <= 3 and @former_contacts.all_distinct(address => address)
   claim every former in @former_contacts { former != @list.owner and not @introducers.has(former) }
@@ -108,13 +118,8 @@ spec fn silent_partner(pending: Swap?) -> Address? {
   if pending is some(swap) and swap.is_partner_silent { swap.partner } else { none }
 }
 
-spec fn sightings_in(
-  passed: [Address],
-  owner: Address,
-  round: Int,
-  first_round: Int,
-) -> [Sighting] {
-  if round <= first_round + 8 { return [] }
+spec fn sightings_in(passed: [Address], owner: Address, round: Int, paused_in: Int) -> [Sighting] {
+  if round <= paused_in + 8 { return [] }
   passed.filter(address => address != owner).map(address => Sighting { address, round })
 }
 
@@ -131,6 +136,7 @@ pub fn Node.new(
   claim result.settings == settings and result.sightings.seen.is_empty()
   claim result.former_contacts.is_empty() and result.first_round == 1 and not result.is_introduced
   claim result.life == life and result.ticks == phase and result.pending is none
+  claim result.last_heard_round == 0 and result.last_isolated_round == 0
 
   Node {
     settings,
@@ -140,6 +146,8 @@ pub fn Node.new(
     former_contacts: [],
     first_round: 1,
     is_introduced: false,
+    last_heard_round: 0,
+    last_isolated_round: 0,
     sightings: Sightings(),
     ticks: phase,
     pending: none,
@@ -255,6 +263,14 @@ pub fn Node.tick(edit self, edit rng: random.Rng) -> Message? {
     @first_round == old @first_round and @is_introduced == old @is_introduced
   }
 
+  // It's isolated just when a round begins after five whole ones without a message.
+  claim @last_heard_round == old @last_heard_round
+  claim if @ticks % ticks_per_round == 0 and @last_heard_round < @ticks / ticks_per_round - 5 {
+    @last_isolated_round == @ticks / ticks_per_round
+  } else {
+    @last_isolated_round == old @last_isolated_round
+  }
+
   // A swap lasts for one round.
   claim @ticks == old @ticks + 1
   claim if @ticks % ticks_per_round != 0 { result is none and @pending == old @pending }
@@ -282,6 +298,7 @@ pub fn Node.tick(edit self, edit rng: random.Rng) -> Message? {
   @ticks += 1
   if @ticks % ticks_per_round != 0 { return none }
 
+  if @round() - @last_heard_round > max_silent_rounds { @last_isolated_round = @round() }
   @sightings.forget_before(@round() - @settings.memory_rounds)
   if @pending.take() is some(swap) and swap.is_partner_silent { @retire(swap.partner) }
 
@@ -327,6 +344,9 @@ fn Node.start_swap(edit self, edit rng: random.Rng) -> Message? {
 pub fn Node.receive(edit self, message: Message, edit rng: random.Rng) -> Message? {
   // No message can make the node skip a round, put one off or shorten its warm-up.
   claim @ticks == old @ticks and @first_round == old @first_round
+
+  // Any message ends a silence, but not the pause in sightings that the silence has begun.
+  claim @last_heard_round == @round() and @last_isolated_round == old @last_isolated_round
 
   // A contact is unchanged, or is the sender, or was passed and has been charged for the trip.
   claim every contact in @list.contacts {
@@ -382,8 +402,8 @@ pub fn Node.receive(edit self, message: Message, edit rng: random.Rng) -> Messag
     == (old @is_introduced or (@introducers + @former_contacts).has(message.from))
   claim @former_contacts == old @former_contacts
 
-  // Once it has warmed up, it sights each address that's passed to it, unless that's its own or
-  // has reached the age limit when it arrives.
+  // Nine rounds after it last started over or was isolated, it sights each address that's passed to
+  // it, unless that's its own or has reached the age limit when it arrives.
   claim @sightings.seen.items()
     == old @sightings.seen.items() + sightings_in(
       message.contacts
@@ -391,7 +411,7 @@ pub fn Node.receive(edit self, message: Message, edit rng: random.Rng) -> Messag
         .map(contact => contact.address),
       @list.owner,
       @round(),
-      @first_round,
+      max(@first_round, @last_isolated_round),
     )
 
   // Each request is answered, with contacts at the age that they had here.
@@ -407,6 +427,7 @@ pub fn Node.receive(edit self, message: Message, edit rng: random.Rng) -> Messag
 
   passed = after_transit(message.contacts, @settings)
 
+  @last_heard_round = @round()
   @record_sightings(passed)
   if @introducers.has(message.from) or @former_contacts.has(message.from) { @is_introduced = true }
   if edit @pending is some(swap) and swap.partner == message.from { swap.is_partner_silent = false }
@@ -457,11 +478,15 @@ pub fn Node.receive(edit self, message: Message, edit rng: random.Rng) -> Messag
 // A message's sender is no sighting. It chose this node, so it isn't a random draw.
 fn Node.record_sightings(edit self, passed: [Contact]) {
   claim @sightings.seen.items()
-    == old @sightings.seen.items()
-      + sightings_in(passed.map(contact => contact.address), @list.owner, @round(), @first_round)
+    == old @sightings.seen.items() + sightings_in(
+      passed.map(contact => contact.address),
+      @list.owner,
+      @round(),
+      max(@first_round, @last_isolated_round),
+    )
   claim identical(self, Node { ..old self, sightings: @sightings })
 
-  if @is_warming_up() { return }
+  if @is_warming_up() or @round() < @last_isolated_round + warm_up_rounds { return }
   for contact in passed {
     if contact.address != @list.owner { @sightings.record(contact.address, @round()) }
   }

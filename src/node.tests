@@ -386,23 +386,24 @@ type Rounds = Int where 1 <= it <= 14
 type Spell = silent(Rounds) | called(Rounds)
 type Spells = List<Spell> where it.size <= 8
 
-test "a node sights all that it's passed, except in the nine rounds from each empty list" (
+test "a node sights all that it's passed, except for nine rounds from an empty list or a silence" (
   seed: u32,
   memory_rounds: Rounds,
   spells: Spells,
 ) {
   var rng = random.new(seed), node = Node(0, Settings { ..small, memory_rounds }, [9], 0)
-  var round = 0, last_empty = 1, sighted = List<Sighting>()
+  var round = 0, paused_in = 1, last_called = 0, sighted = List<Sighting>()
   for spell in spells + [:called(12)] {
     :silent(rounds) | :called(rounds) = spell
     for _ in 0..rounds {
       _ = node.next_request(edit rng)
       round += 1
-      if node.known().is_empty() { last_empty = round }
+      if node.known().is_empty() or last_called < round - 5 { paused_in = round }
       if spell is :called(_) {
+        last_called = round
         address = rng.between(2, 5)
         _ = node.receive(message(:request, 1, [contact(address, 0)]), edit rng)
-        if round > last_empty + 8 { sighted.push(Sighting { address, round }) }
+        if round > paused_in + 8 { sighted.push(Sighting { address, round }) }
       }
 
       sighted.retain(sighting => sighting.round >= round - memory_rounds)
@@ -452,6 +453,17 @@ test "a node sights all that it's passed, except in the nine rounds after five w
 
     expect node.sightings.seen.map(sighting => sighting) == sighted
   }
+}
+
+test "a silence doesn't bring back the early check-ins" {
+  var rng = random.new(0), node = well_connected([9], 0), asked_in = List<Int>()
+  for round in 1..=45 {
+    // Neither its introducer nor its former contacts are on its list.
+    request = node.next_request(edit rng) else panic("no request")
+    if not node.list.has(request.to) { asked_in.push(round) }
+  }
+
+  expect asked_in == [1, 2, 3, 4, 5, 6, 7, 8, 9, 20, 40]
 }
 
 test "a node swaps from a list that it reloaded, but still checks in early and warms up" (
