@@ -355,6 +355,15 @@ proof fn removal_takes_as_many(addresses: [Address], removed: [Address]) {
   pigeonhole(removed, address => address, found)
 }
 
+// Says that a node has an introducer on each side that any of `earlier` is on.
+spec fn is_introduced_to_sides(members: [Member], address: Address, earlier: [Address]) -> Bool {
+  members.get(address)?.node is some(running) and every other in earlier {
+    any introducer in running.introducers {
+      earlier.has(introducer) and members.get(introducer)?.side == members.get(other)?.side
+    }
+  }
+}
+
 // Brings back a share of the nodes that are down, rounded down, and returns their addresses.
 pub fn Cluster.revive(edit self, share: Percent) -> List<Address> {
   claim result.size == old @down.size * share / 100 and result.all_distinct(address => address)
@@ -373,6 +382,11 @@ pub fn Cluster.revive(edit self, share: Percent) -> List<Address> {
     result.has(address)
       or identical(@members[address], (old @members)[address])
         and @saved.get(address) == (old @saved).get(address)
+  }
+
+  // Each has a live introducer on every side that had a live node when it came back.
+  claim every at, address in result {
+    is_introduced_to_sides(@members, address, old @live + result[..at])
   }
 
   returning = @rng.sample(@down, @down.size * share / 100).sorted()

@@ -124,6 +124,35 @@ test "a break of any kind and length leaves no lasting island, though most intro
   expect of_side(whole, :main).islands <= before
 }
 
+type Share = Int where 20 <= it <= 80
+type Most = Int where 50 <= it <= 100
+type Restarts = List<Most> where it.size <= 4
+
+test "restarts during a split leave no lasting island" (
+  seed: u32,
+  cut_off: Share,
+  restarts: Restarts,
+) {
+  var whole = Cluster(Settings { ..settings, keeps_contacts: each(false, true) }, seed)
+  whole.join(20)
+  run(edit whole, 10)
+  _ = whole.split(cut_off)
+  for share in restarts {
+    run(edit whole, settings.max_age_rounds)
+    _ = whole.fail_nodes(share)
+    _ = whole.revive(100)
+  }
+
+  run(edit whole, 10)
+  whole.heal()
+  for _ in 0..50 {
+    run(edit whole, 20)
+    if of_side(whole, :main).islands == 1 { break }
+  }
+
+  expect of_side(whole, :main).islands == 1
+}
+
 // The rest of this file recounts a running cluster in the plainest way. It shares no code with the
 // survey, and must stay so.
 fn known_to(whole: Cluster, holder: Address) -> List<Address> {
