@@ -28,6 +28,7 @@
 13. A `revive` step changes no list but those of the nodes that come back.
 14. Without `--keep-contacts`, no list is saved, so nothing in a report depends on one.
 15. After five whole rounds without a message, a node counts no sighting in the next nine.
+16. A node that comes back while both sides have live nodes has an introducer on each.
 
 ## Other rules
 - A round is 10 ticks. Nodes start their rounds at different ticks, and share no clock.
@@ -97,7 +98,8 @@
   counts its rounds from the first again, and is no newcomer. So even with a list it makes its early
   check-ins, and counts no sightings before its tenth round. Its introducers are drawn from the live
   nodes on its side, including those that came back before it, or from the other side if there are
-  none.
+  none. If both sides have live nodes, not counting itself, it gets one more. That's drawn evenly from
+  those on the other side, including any that came back before it, and is treated like the rest.
 - Copies of its address keep their ages, and count as live again. It answers requests as usual. A
   reply to a swap that it began before it failed is late, whatever the delay.
 - If its address was already gone, its failure's lingering line is unchanged. Otherwise that line

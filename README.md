@@ -89,7 +89,8 @@ every sighting, so with a memory in the thousands, raise `--every` too. A run of
 
 Churn carries fractions of a node over to the next round, so 0.25% of 1,000 is two and three in turn.
 A node that it replaces never returns. One that `revive` brings back keeps its number and its side of
-any split, and remembers nothing, unless you give `--keep-contacts`.
+any split, and remembers nothing, unless you give `--keep-contacts`. During a split it's also given an
+introducer on the other side, so that the sides can find each other after the heal.
 
 ```
 $ tmp/shuffle --every 20 join:1000 run:40 churn:0.25% run:60 fail:20% run:20 revive:25% run:60
@@ -200,6 +201,8 @@ Of the simulated cluster, through any joins, failures, revivals, churn, splits a
 - A revival brings back the right share of the nodes that the cluster has on record as down, and no
   others. `fail` puts each node that it stops on that record. That it stays there until it comes
   back, so that `revive:100%` misses nobody, is only tested.
+- A node that comes back has an introducer on each side that has a live node, counting those
+  that came back before it.
 - No swap that a node began before it failed can pass for one that it begins after it comes back.
 - With `--keep-contacts`, a node comes back with just the contacts that it had when it last failed,
   each older by the time that it was down, less those that this takes to the age limit. Without

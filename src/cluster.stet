@@ -355,11 +355,24 @@ proof fn removal_takes_as_many(addresses: [Address], removed: [Address]) {
   pigeonhole(removed, address => address, found)
 }
 
-// Says that a node has an introducer on each side that any of `earlier` is on.
-spec fn is_introduced_to_sides(members: [Member], address: Address, earlier: [Address]) -> Bool {
-  members.get(address)?.node is some(running) and every other in earlier {
-    any introducer in running.introducers {
-      earlier.has(introducer) and members.get(introducer)?.side == members.get(other)?.side
+spec fn Cluster.introducers_of(self, address: Address) -> [Address] {
+  @members.get(address)?.node?.introducers else []
+}
+
+spec fn is_any_on(side: Side, addresses: [Address], members: [Member]) -> Bool {
+  any address in addresses { members.get(address)?.side == side }
+}
+
+// Says that there's an introducer on each side that has a node that's `live`, or already `back`.
+spec fn covers_sides(
+  introducers: [Address],
+  live: [Address],
+  back: [Address],
+  members: [Member],
+) -> Bool {
+  every side: Side {
+    if is_any_on(side, live, members) or is_any_on(side, back, members) {
+      is_any_on(side, introducers, members)
     }
   }
 }
@@ -384,15 +397,16 @@ pub fn Cluster.revive(edit self, share: Percent) -> List<Address> {
         and @saved.get(address) == (old @saved).get(address)
   }
 
-  // Each has a live introducer on every side that had a live node when it came back.
+  // Each has an introducer on every side that had a live node when it came back.
   claim every at, address in result {
-    is_introduced_to_sides(@members, address, old @live + result[..at])
+    covers_sides(@introducers_of(address), old @live, result[..at], old @members)
   }
 
   returning = @rng.sample(@down, @down.size * share / 100).sorted()
   if returning.is_empty() { return [] }
 
-  var live_by_side = Side.all.map(side => @live.filter(address => @members[address].side == side))
+  introducers = draw_introducers(returning, @live, @members, edit @rng)
+  prove every at, address in returning { not introducers[at].has(address) }
   for at, address in returning {
     // Each node that's back has used up its saved list, and the rest are as they were.
     invariant every other in 0..old @members.size {
@@ -413,20 +427,14 @@ pub fn Cluster.revive(edit self, share: Percent) -> List<Address> {
       }
     }
 
-    // If nobody on its side is live, the live nodes are those of the other side.
-    edit neighbors = live_by_side[Int(@members[address].side)]
-    introducers = if neighbors.is_empty() {
-      @rng.sample(@live, introducer_count)
-    } else {
-      @rng.sample(neighbors, introducer_count)
-    }
+    invariant every place, other in returning[..at] { @introducers_of(other) == introducers[place] }
 
-    neighbors.push(address)
     edit member = @members[address]
     member.life += 1
     member.is_from_churn = false
-    var restarted = Node(address, @settings, introducers, member.phase, member.life)
+    var restarted = Node(address, @settings, introducers[at], member.phase, member.life)
     if @saved.swap_remove(address) is some(saved) { restarted.reload(saved.as_of(@network.now)) }
+    prove restarted.introducers == introducers[at]
     member.node = restarted
     @live.push(address)
     @failed_at = proof_only(@failed_at.without(address))
@@ -434,6 +442,53 @@ pub fn Cluster.revive(edit self, share: Percent) -> List<Address> {
 
   @down.retain(address => @members[address].node is none)
   returning
+}
+
+// Draws the introducers of each node that comes back, in turn. It has forgotten its former
+// contacts, so without one across a split, the sides might never rejoin.
+fn draw_introducers(
+  returning: [Address],
+  live: [Address],
+  members: [Member],
+  edit rng: random.Rng,
+) -> List<List<Address>> {
+  claim result.size == returning.size
+  claim every at, drawn in result { covers_sides(drawn, live, returning[..at], members) }
+  claim every at, drawn in result {
+    every introducer in drawn { live.has(introducer) or returning[..at].has(introducer) }
+  }
+
+  var by_side = Side.all.map(side => live.filter(address => members[address].side == side))
+  var introducers = List<List<Address>>()
+  for at, address in returning {
+    invariant by_side.size == 2 and introducers.size == at
+    invariant every side: Side, other: Address {
+      by_side[Int(side)].has(other)
+        == ((live.has(other) or returning[..at].has(other)) and members.get(other)?.side == side)
+    }
+
+    invariant every place, drawn in introducers {
+      covers_sides(drawn, live, returning[..place], members)
+    }
+
+    invariant every place, drawn in introducers {
+      every introducer in drawn { live.has(introducer) or returning[..place].has(introducer) }
+    }
+
+    own = Int(members[address].side)
+    (neighbors, across) = (by_side[own][..], by_side[1 - own][..])
+    introducers.push(
+      if neighbors.is_empty() {
+        rng.sample(across, introducer_count)
+      } else {
+        rng.sample(neighbors, introducer_count) + rng.sample(across, 1)
+      }
+    )
+
+    by_side[own].push(address)
+  }
+
+  introducers
 }
 
 // Cuts a share of the live nodes off from the rest, and returns how many that is.

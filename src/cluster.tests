@@ -333,7 +333,7 @@ test "nodes that failed early and late are as likely to come back" {
   expect 160 < revived.count(address => address < 500) < 240
 }
 
-test "a node that comes back keeps its side, and is introduced to it if anyone there is live" (
+test "a node that comes back keeps its side, and is introduced to each side that has live nodes" (
   seed: u32,
   cut_off: Percent,
   failing: Percent,
@@ -351,12 +351,32 @@ test "a node that comes back keeps its side, and is introduced to it if anyone t
     expect cluster.members[address].side
       == if down_before.has(address) { :main } else { sides[address] }
     neighbors = earlier.filter(other => sides[other] == sides[address])
-    candidates = if neighbors.is_empty() { earlier } else { neighbors }
+    across = earlier.filter(other => sides[other] != sides[address])
     introducers = cluster.live_node(address).introducers
-    expect introducers.size == min(3, candidates.size)
-      and Set.of(introducers).size == introducers.size
-    expect introducers.all(introducer => candidates.has(introducer))
+    expect introducers.count(introducer => neighbors.has(introducer)) == min(3, neighbors.size)
+    expect introducers.count(introducer => across.has(introducer))
+      == min(if neighbors.is_empty() { 3 } else { 1 }, across.size)
+    expect Set.of(introducers).size == introducers.size
+    expect introducers.all(introducer => earlier.has(introducer))
     earlier.push(address)
+  }
+}
+
+test "the introducer across a split is drawn evenly, even from those that have just come back" {
+  var cluster = Cluster(modest, 12)
+  cluster.join(3000)
+  for address in 0..4 {
+    cluster.members[address].side = :cut_off
+    cluster.cut_off.push(address)
+  }
+
+  // Of the four on side B, some fail and some don't. They all come back before side A's nodes.
+  failed = cluster.fail_nodes(50)
+  expect 0 < failed.count(address => address < 4) < 4
+  revived = cluster.revive(100).filter(address => address >= 4)
+  for across in 0..4 {
+    chosen = revived.count(address => cluster.live_node(address).introducers.has(across))
+    expect 320 < chosen < 430
   }
 }
 

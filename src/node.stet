@@ -136,6 +136,7 @@ pub fn Node.new(
   claim result.settings == settings and result.sightings.seen.is_empty()
   claim result.former_contacts.is_empty() and result.first_round == 1 and not result.is_introduced
   claim result.life == life and result.ticks == phase and result.pending is none
+  claim if not introducers.has(address) { result.introducers == introducers }
   claim result.last_heard_round == 0 and result.last_isolated_round == 0
 
   Node {
