@@ -115,8 +115,7 @@ Addresses of 200 nodes that failed at round 100: 49 back in use; of the other 15
 Swaps: 166999 started, 154629 answered, 0 answered late, 11868 lost outbound, 176 lost halfway, 326 under way
 ```
 
-Under churn, lists always hold some dead addresses, so estimates run a little high. Rounds don't slow
-down as replaced nodes pile up, but each of those keeps about 300 bytes.
+Rounds don't slow down as replaced nodes pile up, but each of those keeps about 300 bytes.
 
 ### Keeping contacts through a restart
 
@@ -145,6 +144,29 @@ A saved list counts in no column of a row. But an address in it may yet be reloa
 gone. While many nodes stay down, dead addresses therefore linger for nearly all of `--max-age`, even
 once the `dead` column is at 0%. Until then each round also searches the saved lists, which costs far
 less than running their nodes did.
+
+### Where estimates go wrong
+
+These figures are from the last row of each plan, on the default seed.
+
+| Plan | islands | have | median |
+|-|-:|-:|-:|
+| `join:1000 run:40 churn:0.25% run:100` | 1 | 93.4% | 1053 |
+| `join:1000 run:40 churn:1% run:100` | 1 | 74.4% | 1143 |
+| `join:1000 run:40 churn:2% run:100` | 1 | 50.3% | 1216 |
+| `join:1000 run:40 churn:5% run:100` | 2 | 9.9% | 1074 |
+| `join:1000 run:40 churn:10% run:100` | 33 | 6.8% | 70 |
+| `--max-age 2 join:1000 run:200` | 3 | 100% | 89 |
+| `--delay 10 join:5000 run:200` | 1 | 93.4% | 3451 |
+| `--contacts 5 join:1000 run:100` | 1 | 0.5% | 390 |
+
+**The defaults suit churn of up to about 1% a round,** as measured on 1,000 nodes and seeds 1 to 20.
+Lists then always hold some dead addresses, so estimates run up to 15% high. At 2% only half the nodes
+have one, and from 3% islands begin to form. At 10% estimates are far too low, and on every one of
+those seeds there are still islands 300 rounds after the churn stops.
+
+A short age limit, a long delay or short lists also make estimates far too low. With the first two,
+nearly every node has one, so `have` is no warning.
 
 ## The code
 
@@ -225,18 +247,20 @@ nothing. The proofs don't rule out a crash, and say nothing of a step that doesn
 - That a new node gets three different live introducers, and that failures and splits take the
   right share of the nodes.
 - That a node that comes back keeps its side and its ticks, starts afresh in all but its list and
-  gets the right introducers, and which nodes are newcomers.
+  gets the right number of live introducers, and which nodes are newcomers.
 - That a reloaded list keeps its order, that churn saves no list, and that saved lists count as
   lingering but in no row.
 - That what's meant to be random is spread evenly, that nodes are known evenly, that estimates come
   close, and that both recover from failures and splits. These are tested on fixed seeds, and
-  NOTES.md has cases where they don't hold.
+  "Where estimates go wrong" and NOTES.md have cases where they don't hold.
 - That a cluster is one island again after an outage or a split, though most introducers are dead.
-  Small ones are tested on generated breaks, and the usual 40 rounds on one plan and seed. It doesn't
-  always hold: if every node restarts during a split and some then fail, the sides may never rejoin.
+  Small ones are tested on generated breaks, and the usual 40 rounds on one plan and seed. So are
+  restarts during a split, with one large plan on 40 seeds. It doesn't always hold: the sides may stay
+  apart if nearly all nodes fail during a split, or if churn replaces them many times over.
 - The report. On generated plans, each side's figures are compared with a plain recount of its
   nodes, lingering with a plain search, and the printed lines with a second run of the plan. Late
   replies are compared with a timing of each swap by the true clock.
+- That the sample runs and the table of estimates above are what the program prints.
 - The reading of plans and options, that `show` accepts just the nodes that will have joined, and
   that a seed repeats its report.
 - That a stopped run has written its lines so far, and that past failures, replaced nodes and a long
