@@ -1,13 +1,7 @@
 # Notes
 
 ## Open questions about the spec
-- Should a saved list age while its node is down? `--keep-contacts` was asked to bring back "the list
-  that it had when it last failed". At the ages that it had then, an address would look younger than
-  it is, and a dead one could return long after the age limit, against rules 2 and 5. So it ages, and
-  a node that's down for the whole age limit comes back knowing nobody.
-- Should a copy in a saved list count as lingering? It's only said to count in no column of a row.
-  It does count as lingering, or an address could be reported gone and then be reloaded, against
-  rule 6. So `--keep-contacts` lengthens the lingering times even in a plan with no `revive`.
+None.
 
 ## Rules that must always hold
 1. My contact list never exceeds its limit, and never holds me or anyone twice.
@@ -91,9 +85,11 @@
   begin. One that was down when a split began is on side A.
 - With `--keep-contacts`, `fail` saves each node's list, and churn saves none. A node comes back with
   the list from its last failure, in the same order. Each contact is older by the time that the node
-  was down, and those that this takes to the age limit are left out.
+  was down, and those that this takes to the age limit are left out. So one that's down for the
+  whole age limit comes back knowing nobody.
 - While a node is down, its saved list isn't shown and counts in no column of a row. A copy in it
-  counts as lingering until it reaches the age limit, since it may yet be reloaded.
+  counts as lingering until it reaches the age limit, since it may yet be reloaded. So
+  `--keep-contacts` lengthens the lingering times even in a plan with no `revive`.
 - In all else a node that comes back is like one that has just joined. It remembers nothing else,
   counts its rounds from the first again, and is no newcomer. So even with a list it makes its early
   check-ins, and counts no sightings before its tenth round. Its introducers are drawn from the live
