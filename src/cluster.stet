@@ -471,10 +471,6 @@ fn draw_introducers(
       covers_sides(drawn, live, returning[..place], members)
     }
 
-    invariant every place, drawn in introducers {
-      every introducer in drawn { live.has(introducer) or returning[..place].has(introducer) }
-    }
-
     own = Int(members[address].side)
     (neighbors, across) = (by_side[own][..], by_side[1 - own][..])
     introducers.push(

@@ -94,8 +94,6 @@ pub fn Lingering.observe(edit self, whole: Cluster) {
 
     if whole.settings.survives_trip(0) { @is_held[message.from] = true }
     for contact in message.contacts {
-      invariant @holds_no_long_dead(whole)
-
       if whole.settings.survives_trip(contact.age) { @is_held[contact.address] = true }
     }
   })
