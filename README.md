@@ -254,9 +254,10 @@ nothing. The proofs don't rule out a crash, and say nothing of a step that doesn
   close, and that both recover from failures and splits. These are tested on fixed seeds, and
   "Where estimates go wrong" and NOTES.md have cases where they don't hold.
 - That a cluster is one island again after an outage or a split, though most introducers are dead.
-  Small ones are tested on generated breaks, and the usual 40 rounds on one plan and seed. So are
-  restarts during a split, with one large plan on 40 seeds. It doesn't always hold: the sides may stay
-  apart if nearly all nodes fail during a split, or if churn replaces them many times over.
+  Small ones are tested on generated breaks, and the usual 40 rounds on one plan and seed. Restarts
+  during a split are tested on generated small clusters, and on one large plan with 40 seeds. It
+  doesn't always hold: the sides may stay apart if nearly all nodes fail during the split, or if churn
+  replaces them many times over.
 - The report. On generated plans, each side's figures are compared with a plain recount of its
   nodes, lingering with a plain search, and the printed lines with a second run of the plan. Late
   replies are compared with a timing of each swap by the true clock.
