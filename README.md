@@ -78,7 +78,8 @@ Swaps: 129999 started, 113662 answered, 0 answered late, 15963 lost outbound, 18
   back, no reply is late with a `--delay` of 4 or less.
 
 An estimate rests on the last `--memory` rounds, so it trails a join by that long. It trails a
-failure or a split by up to `--max-age` rounds more, since the lost addresses are still passed on.
+failure or a split by up to `--max-age` rounds more, since the lost addresses are still passed on. On
+the small side of a split, many nodes go five rounds without a message, and lose theirs for a while.
 
 With the other defaults, a memory of 30 suits up to about 5,000 nodes. At 10,000, most nodes have no
 estimate, and those that do were lucky in their repeats and guess low, so raise it. Each row recounts

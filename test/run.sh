@@ -13,7 +13,8 @@ expect_row() {
     END { exit !found }' out || { echo "round $1, side $2: expected $3"; cat out; exit 1; }
 }
 
-settled='islands == 1 && least > 0 && dead == "0%" && cut_off == "0%" && have == "100%" && miss < 15'
+mixed='islands == 1 && least > 0 && dead == "0%" && cut_off == "0%" && miss < 15'
+settled="$mixed"' && have == "100%"'
 
 # With no steps, it runs the tour.
 "$PROGRAM" > out
@@ -22,9 +23,13 @@ expect_row 60 all 'live == 500 && dead + 0 > 20 && miss > 50'
 expect_row 100 all "live == 500 && $settled"
 expect_row 140 all "live == 1000 && $settled"
 expect_row 190 A "live == 700 && $settled"
-expect_row 190 B "live == 300 && $settled"
+expect_row 190 B "live == 300 && $mixed"' && have == "93.3%"'
 expect_row 250 all "live == 1000 && $settled"
 grep -q '^Addresses of 500 nodes that failed at round 50: .* all gone after' out
+
+# The split leaves many on side B without a message for five rounds, so their estimates come later.
+"$PROGRAM" loss:2% join:1000 run:50 fail:50% run:50 join:500 run:40 split:30% run:60 > out
+expect_row 200 B "live == 300 && $settled"
 
 # In a large cluster, repeats are too rare for an estimate, even while lists fill up.
 "$PROGRAM" join:30000 run:50 > out
