@@ -91,6 +91,8 @@ test "a failure that rounds down to nobody has no addresses to follow" with scen
 test "a mistake is refused before anything runs" with scenarios {
   with_tool(() => {
     expect run_command("join:5 run:5 heal") == refused("step 3, heal: the cluster isn't split")
+    expect run_command("join:10 split:50% run:1 split:50%")
+      == refused(`step 4, "split:50%": the cluster is already split`)
     expect run_command("--max-age 1 --delay 11 join:5")
       == refused("with this --delay, every address would arrive at or past --max-age (see --help)")
     expect run_command("--contacts 1000000000 join:5")
