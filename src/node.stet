@@ -16,13 +16,21 @@ pub const check_in_rounds = 20
 // introducers may all have failed. So a node remembers the last few.
 const max_former_contacts = 3
 
+// A node that's new, or has started over, checks in for up to this many rounds, until it's
+// answered.
+const early_check_in_rounds = 9
+
 // While lists fill up they hold copies of their neighbors', and those would pass for the repeats of
 // a tiny cluster. So a node that's new, or has started over, counts no sightings for this long.
-pub const warm_up_rounds = 9
+const pause_rounds = 9
 
 // An outage drains lists long before it empties them. So a node that has heard nothing for this
-// many whole rounds holds off its sightings too, though it doesn't start over.
+// many whole rounds pauses its sightings too, though it doesn't start over.
 const max_silent_rounds = 5
+
+// The claims below take their numbers from NOTES.md, and don't name these constants, so that a slip
+// in one fails a proof. There 3 is the most former contacts, 5 the rounds of silence, and 8 the
+// rounds of a pause that follow its first.
 
 pub data Settings {
   list_limit: Positive,
@@ -62,10 +70,10 @@ pub type Node {
   pub readonly list: ContactList,
   pub readonly introducers: List<Address>,
   former_contacts: List<Address>,  // those retired for silence, with the latest last
-  first_round: Size,  // 1, or the last round that began with an empty list
+  fresh_start_round: Size,  // 1, or the last round in which it started over
   is_introduced: Bool,  // whether it has heard from an introducer or former contact since
   last_heard_round: Size,  // 0, or the round in which the latest message came
-  last_isolated_round: Size,  // 0, or the last round that began after too many without a message
+  pause_round: Size,  // the round that began the latest pause in sightings, whatever caused it
   sightings: Sightings,
   ticks: Size,
   pending: Swap?,
@@ -74,14 +82,12 @@ pub type Node {
   claim @list.max_age == @settings.max_age_rounds * ticks_per_round
   claim every sighting in @sightings.seen.items() { sighting.address != @list.owner }
   claim every sighting in @sightings.seen.items() { sighting.round <= @ticks / ticks_per_round }
-  // It has no sighting from the round in which it started over, or from the eight after it.
+  // It has no sighting from the round that began its latest pause, or from the eight after it.
   claim every sighting in @sightings.seen.items() {
-    sighting.round < @first_round or sighting.round > @first_round + 8
+    sighting.round < @pause_round or sighting.round > @pause_round + 8
   }
-  // Nor from a round that followed five without a message, or from the eight after it.
-  claim every sighting in @sightings.seen.items() {
-    sighting.round < @last_isolated_round or sighting.round > @last_isolated_round + 8
-  }
+  // A new pause never cuts an earlier one short, and each fresh start has had one.
+  claim @fresh_start_round <= @pause_round <= max(@ticks / ticks_per_round, 1)
   claim @former_contacts.size <= 3 and @former_contacts.all_distinct(address => address)
   claim every former in @former_contacts { former != @list.owner and not @introducers.has(former) }
   claim every method {
@@ -118,8 +124,13 @@ spec fn silent_partner(pending: Swap?) -> Address? {
   if pending is some(swap) and swap.is_partner_silent { swap.partner } else { none }
 }
 
-spec fn sightings_in(passed: [Address], owner: Address, round: Int, paused_in: Int) -> [Sighting] {
-  if round <= paused_in + 8 { return [] }
+spec fn sightings_in(
+  passed: [Address],
+  owner: Address,
+  round: Int,
+  pause_round: Int,
+) -> [Sighting] {
+  if round <= pause_round + 8 { return [] }
   passed.filter(address => address != owner).map(address => Sighting { address, round })
 }
 
@@ -134,10 +145,12 @@ pub fn Node.new(
   require phase < ticks_per_round
   claim result.list.owner == address and result.list.contacts.is_empty()
   claim result.settings == settings and result.sightings.seen.is_empty()
-  claim result.former_contacts.is_empty() and result.first_round == 1 and not result.is_introduced
+  claim result.former_contacts.is_empty()
+    and result.fresh_start_round == 1
+    and not result.is_introduced
   claim result.life == life and result.ticks == phase and result.pending is none
   claim if not introducers.has(address) { result.introducers == introducers }
-  claim result.last_heard_round == 0 and result.last_isolated_round == 0
+  claim result.last_heard_round == 0 and result.pause_round == 1
 
   Node {
     settings,
@@ -145,10 +158,10 @@ pub fn Node.new(
     list: ContactList(address, settings.list_limit, settings.max_age_rounds * ticks_per_round),
     introducers: introducers.filter(introducer => introducer != address),
     former_contacts: [],
-    first_round: 1,
+    fresh_start_round: 1,
     is_introduced: false,
     last_heard_round: 0,
-    last_isolated_round: 0,
+    pause_round: 1,
     sightings: Sightings(),
     ticks: phase,
     pending: none,
@@ -183,12 +196,12 @@ pub fn Node.round(self) -> Int {
   @ticks / ticks_per_round
 }
 
-fn Node.is_warming_up(self) -> Bool { @round() < @first_round + warm_up_rounds }
+fn Node.is_paused(self) -> Bool { @round() < @pause_round + pause_rounds }
 
 fn Node.is_check_in_due(self) -> Bool {
   // A node that settled for whoever called it first might be on an island of others that started
   // with it. But it can't insist for ever, since those that it asks may have failed.
-  if not @is_introduced and @is_warming_up() { return true }
+  if not @is_introduced and @round() < @fresh_start_round + early_check_in_rounds { return true }
 
   // Adding the address keeps nodes that joined together from checking in together.
   (@round() + @list.owner) % check_in_rounds == 0
@@ -259,17 +272,18 @@ pub fn Node.tick(edit self, edit rng: random.Rng) -> Message? {
 
   // It starts over just when a round begins with nobody left on its list.
   claim if @ticks % ticks_per_round == 0 and @list.contacts.is_empty() {
-    @first_round == @ticks / ticks_per_round and not @is_introduced
+    @fresh_start_round == @ticks / ticks_per_round and not @is_introduced
   } else {
-    @first_round == old @first_round and @is_introduced == old @is_introduced
+    @fresh_start_round == old @fresh_start_round and @is_introduced == old @is_introduced
   }
 
-  // It's isolated just when a round begins after five whole ones without a message.
+  // A pause begins just when it starts over, or begins a round after five without a message.
   claim @last_heard_round == old @last_heard_round
-  claim if @ticks % ticks_per_round == 0 and @last_heard_round < @ticks / ticks_per_round - 5 {
-    @last_isolated_round == @ticks / ticks_per_round
+  claim if @ticks % ticks_per_round == 0
+      and (@list.contacts.is_empty() or @last_heard_round < @ticks / ticks_per_round - 5) {
+    @pause_round == @ticks / ticks_per_round
   } else {
-    @last_isolated_round == old @last_isolated_round
+    @pause_round == old @pause_round
   }
 
   // A swap lasts for one round.
@@ -299,13 +313,15 @@ pub fn Node.tick(edit self, edit rng: random.Rng) -> Message? {
   @ticks += 1
   if @ticks % ticks_per_round != 0 { return none }
 
-  if @round() - @last_heard_round > max_silent_rounds { @last_isolated_round = @round() }
   @sightings.forget_before(@round() - @settings.memory_rounds)
   if @pending.take() is some(swap) and swap.is_partner_silent { @retire(swap.partner) }
 
+  is_alone = @list.contacts.is_empty()
+  if is_alone or @round() - @last_heard_round > max_silent_rounds { @pause_round = @round() }
+
   // With nobody left on its list, it starts over as if it were new.
-  if @list.contacts.is_empty() {
-    @first_round = @round()
+  if is_alone {
+    @fresh_start_round = @round()
     @is_introduced = false
   }
 
@@ -343,11 +359,11 @@ fn Node.start_swap(edit self, edit rng: random.Rng) -> Message? {
 
 // Takes in a message, and returns the reply if it's a request.
 pub fn Node.receive(edit self, message: Message, edit rng: random.Rng) -> Message? {
-  // No message can make the node skip a round, put one off or shorten its warm-up.
-  claim @ticks == old @ticks and @first_round == old @first_round
+  // No message can make the node skip a round, put one off or move its fresh start.
+  claim @ticks == old @ticks and @fresh_start_round == old @fresh_start_round
 
-  // Any message ends a silence, but not the pause in sightings that the silence has begun.
-  claim @last_heard_round == @round() and @last_isolated_round == old @last_isolated_round
+  // Any message ends a silence, but not a pause in sightings.
+  claim @last_heard_round == @round() and @pause_round == old @pause_round
 
   // A contact is unchanged, or is the sender, or was passed and has been charged for the trip.
   claim every contact in @list.contacts {
@@ -403,8 +419,8 @@ pub fn Node.receive(edit self, message: Message, edit rng: random.Rng) -> Messag
     == (old @is_introduced or (@introducers + @former_contacts).has(message.from))
   claim @former_contacts == old @former_contacts
 
-  // Nine rounds after it last started over or was isolated, it sights each address that's passed to
-  // it, unless that's its own or has reached the age limit when it arrives.
+  // Outside a pause, it sights each address that's passed to it, unless that's its own or has
+  // reached the age limit when it arrives.
   claim @sightings.seen.items()
     == old @sightings.seen.items() + sightings_in(
       message.contacts
@@ -412,7 +428,7 @@ pub fn Node.receive(edit self, message: Message, edit rng: random.Rng) -> Messag
         .map(contact => contact.address),
       @list.owner,
       @round(),
-      max(@first_round, @last_isolated_round),
+      @pause_round,
     )
 
   // Each request is answered, with contacts at the age that they had here.
@@ -479,15 +495,11 @@ pub fn Node.receive(edit self, message: Message, edit rng: random.Rng) -> Messag
 // A message's sender is no sighting. It chose this node, so it isn't a random draw.
 fn Node.record_sightings(edit self, passed: [Contact]) {
   claim @sightings.seen.items()
-    == old @sightings.seen.items() + sightings_in(
-      passed.map(contact => contact.address),
-      @list.owner,
-      @round(),
-      max(@first_round, @last_isolated_round),
-    )
+    == old @sightings.seen.items()
+      + sightings_in(passed.map(contact => contact.address), @list.owner, @round(), @pause_round)
   claim identical(self, Node { ..old self, sightings: @sightings })
 
-  if @is_warming_up() or @round() < @last_isolated_round + warm_up_rounds { return }
+  if @is_paused() { return }
   for contact in passed {
     if contact.address != @list.owner { @sightings.record(contact.address, @round()) }
   }

@@ -130,7 +130,7 @@ test "a new node gives up on an introducer that never answers" {
 
 test "a node has an estimate only once it has warmed up, and while it remembers enough repeats" {
   var rng = random.new(0), node = Node(0, small, [], 0)
-  for _ in 0..=warm_up_rounds {
+  for _ in 0..=pause_rounds {
     _ = node.receive(message(:reply, 1, [contact(2, 0)]), edit rng)
     _ = node.receive(message(:reply, 1, [contact(2, 0)]), edit rng)
     expect node.estimate() == :not_yet(0)
@@ -243,7 +243,7 @@ test "nodes that joined together each check in once in 20 rounds, and at differe
 
 test "an address that reaches the age limit on its way is no sighting, but one that doesn't fit is" {
   var rng = random.new(0), node = Node(0, small, [], 0)
-  for _ in 0..=warm_up_rounds {
+  for _ in 0..=pause_rounds {
     _ = node.receive(message(:reply, 1, []), edit rng)
     _ = node.next_request(edit rng)
   }
