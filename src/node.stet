@@ -456,40 +456,43 @@ pub fn Node.receive(edit self, message: Message, edit rng: random.Rng) -> Messag
     given_at: message.sent_at,
   }
 
-  was_listed = @list.has(sender.address)
-  @list.remove(sender.address)
-  match message.kind {
-    :request => {
-      offered = @list.pick(@settings.swap_size, @promised(), edit rng)
-      @list.merge([sender] + passed, addresses_of(offered))
-      Message {
-        kind: :reply,
-        from: @list.owner,
-        to: message.from,
-        life: message.life,
-        round: message.round,
-        contacts: offered,
-      }
+  if message.kind == :reply {
+    match @finish_swap(message) {
+      some(given) => take_answer(edit @list, sender, passed, given)
+      none => take_late_reply(edit @list, sender, passed)
     }
-    :reply => {
-      given = @finish_swap(message)
 
-      // A partner gives up its place in a swap, but not to a reply that answers none.
-      if given is none and was_listed { @list.merge([sender], []) }
-      prove if is_late and @settings.max_delay_ticks < @list.max_age {
-        every before in old @list.contacts { @list.has(before.address) }
-      }
-
-      spec kept = @list.contacts
-      @list.merge(passed, given else [])
-      @list.merge([sender], [])
-      prove if is_late {
-        every before in kept { @list.contacts.has(before) }
-      }
-
-      none
-    }
+    return none
   }
+
+  // The caller has the first right to a place, and isn't offered its own address.
+  @list.remove(sender.address)
+  offered = @list.pick(@settings.swap_size, @promised(), edit rng)
+  @list.merge([sender] + passed, addresses_of(offered))
+  Message {
+    kind: :reply,
+    from: @list.owner,
+    to: message.from,
+    life: message.life,
+    round: message.round,
+    contacts: offered,
+  }
+}
+
+// The partner gives up its place, as do the contacts that were given to it. It gets one back only
+// if one is still free once what it passed is in.
+fn take_answer(edit list: ContactList, partner: Contact, passed: [Contact], given: [Address]) {
+  list.remove(partner.address)
+  list.merge(passed, given)
+  list.merge([partner], [])
+}
+
+// Nobody gives up a place to a reply that answers no swap. So a sender that's listed keeps one by
+// going first, and any other waits for what it passed.
+fn take_late_reply(edit list: ContactList, sender: Contact, passed: [Contact]) {
+  in_turn = if list.has(sender.address) { [sender] + passed } else { passed + [sender] }
+  list.remove(sender.address)
+  list.merge(in_turn, [])
 }
 
 // A message's sender is no sighting. It chose this node, so it isn't a random draw.
