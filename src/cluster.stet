@@ -1,6 +1,7 @@
 // Runs many nodes on the simulated network. This module sees the truth, and the nodes never do.
 import random
 import ./contacts { Address, Contact, ContactList, SavedList, is_left_after }
+import ./member { Member, Side }
 import ./network { Network, Percent }
 import ./node { Message, Node, Settings, ticks_per_round }
 
@@ -9,13 +10,6 @@ const introducer_count = 3
 
 // A node that churn brought in is a newcomer until it has run this many rounds.
 const newcomer_rounds = 10
-
-// Every node is on the main side unless there's a split.
-pub type Side = main | cut_off
-
-// `node` is none while it's dead. Its side still decides where its last messages can go, and it
-// keeps that side and its phase if it comes back. That begins a new life, which isn't from churn.
-pub data Member { node: Node?, side: Side, phase: Size, life: Size = 0, is_from_churn: Bool }
 
 // A swap is lost halfway if its partner has acted on the request and the reply never arrives. It's
 // answered late if the reply reaches a node that has begun a later round or life, and so has given
@@ -36,7 +30,7 @@ pub type Cluster {
   pub readonly live: List<Address>,  // Loop over these, since in a long run most members are dead.
   down: List<Address>,  // the dead that can come back, since churn didn't replace them
   pub readonly saved: Map<Address, SavedList>,  // the lists of those, while they may hold anyone
-  cut_off: List<Address>,  // the members on that side, live or dead
+  side_b: List<Address>,  // the members on that side, live or dead
   pub readonly network: Network,
   pub readonly round: Size,
   pub readonly swaps: SwapCounts,
@@ -125,7 +119,7 @@ pub type Cluster {
   claim every address in @down { address < @members.size and @members[address].node is none }
   claim @down.all_distinct(address => address)
   claim every address: Address {
-    @cut_off.has(address) == (address < @members.size and @members[address].side == :cut_off)
+    @side_b.has(address) == (address < @members.size and @members[address].side == :b)
   }
   // Each swap is counted exactly once: it has one outcome, or one message on its way.
   claim every pub method { @uncounted_swaps() == old @uncounted_swaps() }
@@ -198,7 +192,7 @@ pub fn Cluster.new(settings: Settings, seed: Int) -> Cluster {
     live: [],
     down: [],
     saved: Map(),
-    cut_off: [],
+    side_b: [],
     network: Network(settings.max_delay_ticks),
     round: 0,
     swaps: SwapCounts {},
@@ -213,7 +207,7 @@ pub fn Cluster.is_same_side(self, a: Address, b: Address) -> Bool {
   @members[a].side == @members[b].side
 }
 
-pub fn Cluster.is_split(self) -> Bool { not @cut_off.is_empty() }
+pub fn Cluster.is_split(self) -> Bool { not @side_b.is_empty() }
 
 pub fn Cluster.live_node(self, address: Address) -> read Node {
   @members[address].node else panic("only a live node is looked up")
@@ -223,11 +217,11 @@ pub fn Cluster.is_newcomer(self, address: Address) -> Bool {
   @members[address].is_from_churn and @live_node(address).round() < newcomer_rounds
 }
 
-// Says that a node is live, and on its first introducer's side, or the main side if it has none.
+// Says that a node is live, and on its first introducer's side, or side A if it has none.
 spec fn is_with_introducer(members: [Member], address: Int) -> Bool {
   member = members.get(address) else return false
   running = member.node else return false
-  first = running.introducers.first() else return member.side == :main
+  first = running.introducers.first() else return member.side == :a
   first < address and members[first].side == member.side
 }
 
@@ -239,7 +233,7 @@ pub fn Cluster.join(edit self, count: Size, is_from_churn: Bool = false) {
 
   for _ in 0..count {
     introducers = @rng.sample(@live, introducer_count)
-    side = if introducers.first() is some(first) { @members[first].side } else { Side.main }
+    side = if introducers.first() is some(first) { @members[first].side } else { Side.a }
     address = @members.size
     phase = @rng.below(ticks_per_round)
     @members.push(Member {
@@ -250,7 +244,7 @@ pub fn Cluster.join(edit self, count: Size, is_from_churn: Bool = false) {
     })
 
     @live.push(address)
-    if side == :cut_off { @cut_off.push(address) }
+    if side == :b { @side_b.push(address) }
   }
 }
 
@@ -471,8 +465,8 @@ fn draw_introducers(
       covers_sides(drawn, live, returning[..place], members)
     }
 
-    own = Int(members[address].side)
-    (neighbors, across) = (by_side[own][..], by_side[1 - own][..])
+    own = members[address].side
+    (neighbors, across) = (by_side[Int(own)][..], by_side[Int(own.other())][..])
     introducers.push(
       if neighbors.is_empty() {
         rng.sample(across, introducer_count)
@@ -481,32 +475,32 @@ fn draw_introducers(
       }
     )
 
-    by_side[own].push(address)
+    by_side[Int(own)].push(address)
   }
 
   introducers
 }
 
-// Cuts a share of the live nodes off from the rest, and returns how many that is.
+// Moves a share of the live nodes to side B, and returns how many that is.
 pub fn Cluster.split(edit self, share: Percent) -> Size {
   chosen = @choose(@share_of_live(share))
-  for address in chosen { @members[address].side = :cut_off }
-  @cut_off.extend(chosen)
+  for address in chosen { @members[address].side = :b }
+  @side_b.extend(chosen)
   chosen.size
 }
 
 pub fn Cluster.heal(edit self) {
-  claim every member in @members { member.side == :main }
+  claim every member in @members { member.side == :a }
 
-  for at, address in @cut_off {
+  for at, address in @side_b {
     invariant every other, member in @members {
-      if member.side == :cut_off { @cut_off[at..].has(other) }
+      if member.side == :b { @side_b[at..].has(other) }
     }
 
-    @members[address].side = :main
+    @members[address].side = :a
   }
 
-  @cut_off.clear()
+  @side_b.clear()
 }
 
 pub fn Cluster.set_loss(edit self, loss: Percent) { @network.loss = loss }

@@ -209,12 +209,12 @@ test "a message arrives only if its recipient is live, and by then on its sender
 test "a new node gets three live introducers if there are that many, and the first one's side" (
   seed: u32,
   founders: Small,
-  cut_off: Percent,
+  share_on_b: Percent,
   failing: Percent,
 ) {
   var cluster = Cluster(modest, seed)
   cluster.join(founders)
-  _ = cluster.split(cut_off)
+  _ = cluster.split(share_on_b)
   _ = cluster.fail_nodes(failing)
   cluster.join(8)
   expect cluster.members.size == founders + 8
@@ -225,7 +225,7 @@ test "a new node gets three live introducers if there are that many, and the fir
     expect Set.of(joined.introducers).size == joined.introducers.size
     expect joined.introducers.all(introducer => earlier.has(introducer))
     expect cluster.members[address].side
-      == (joined.introducers.first().map(first => cluster.members[first].side) else Side.main)
+      == (joined.introducers.first().map(first => cluster.members[first].side) else Side.a)
   }
 }
 
@@ -234,7 +234,7 @@ test "nodes that join during a split land on both sides" {
   cluster.join(200)
   _ = cluster.split(30)
   cluster.join(100)
-  expect 15 < cluster.members[200..].count(member => member.side == :cut_off) < 45
+  expect 15 < cluster.members[200..].count(member => member.side == :b) < 45
 }
 
 test "nodes start their rounds at different ticks" {
@@ -250,11 +250,11 @@ test "nodes start their rounds at different ticks" {
   expect 999 <= cluster.swaps.started <= 1000
 }
 
-test "old and new nodes are as likely to fail, to be cut off and to be introducers" {
+test "old and new nodes are as likely to fail, to be put on side B and to be introducers" {
   var cluster = Cluster(modest, 6)
   cluster.join(1000)
   _ = cluster.split(40)
-  expect 160 < cluster.members[..500].count(member => member.side == :cut_off) < 240
+  expect 160 < cluster.members[..500].count(member => member.side == :b) < 240
   expect 160 < cluster.fail_nodes(40).count(address => address < 500) < 240
 
   cluster.join(100)
@@ -278,7 +278,7 @@ test "replaced nodes all fail before as many new ones join, even during a split"
     expect introducers.size == min(3, address - count)
     expect introducers.all(introducer => cluster.is_live(introducer))
     expect cluster.members[address].side
-      == (introducers.first().map(first => cluster.members[first].side) else Side.main)
+      == (introducers.first().map(first => cluster.members[first].side) else Side.a)
   }
 }
 
@@ -335,7 +335,7 @@ test "nodes that failed early and late are as likely to come back" {
 
 test "a node that comes back keeps its side, and is introduced to each side that has live nodes" (
   seed: u32,
-  cut_off: Percent,
+  share_on_b: Percent,
   failing: Percent,
 ) {
   var cluster = Cluster(modest, seed)
@@ -343,13 +343,13 @@ test "a node that comes back keeps its side, and is introduced to each side that
   _ = cluster.split(50)
   down_before = cluster.fail_nodes(20)
   cluster.heal()
-  _ = cluster.split(cut_off)
+  _ = cluster.split(share_on_b)
   _ = cluster.fail_nodes(failing)
   sides = cluster.members.map(member => member.side)
   var earlier = copy cluster.live
   for address in cluster.revive(100) {
     expect cluster.members[address].side
-      == if down_before.has(address) { :main } else { sides[address] }
+      == if down_before.has(address) { :a } else { sides[address] }
     neighbors = earlier.filter(other => sides[other] == sides[address])
     across = earlier.filter(other => sides[other] != sides[address])
     introducers = cluster.live_node(address).introducers
@@ -366,8 +366,8 @@ test "the introducer across a split is drawn evenly, even from those that have j
   var cluster = Cluster(modest, 12)
   cluster.join(3000)
   for address in 0..4 {
-    cluster.members[address].side = :cut_off
-    cluster.cut_off.push(address)
+    cluster.members[address].side = :b
+    cluster.side_b.push(address)
   }
 
   // Of the four on side B, some fail and some don't. They all come back before side A's nodes.

@@ -40,7 +40,7 @@ pub fn row(round: Int, side: Str, found: Survey) -> Text {
   }
 
   cells.push(share(found.dead_contacts, found.contacts))
-  cells.push(share(found.cut_off_contacts, found.contacts))
+  cells.push(share(found.contacts_across, found.contacts))
   cells.push(share(found.estimating, found.live))
   cells += if found.accuracy is some(judged) {
     [judged.median.to_fixed(0), percent(judged.median_miss), percent(judged.ninetieth_miss)]

@@ -20,7 +20,7 @@ test "each measurement is under its own heading" {
     known_by: KnownBy { least: 3, mean: 4.5, most: 9, deviation: 1.26 },
     contacts: 200,
     dead_contacts: 12,
-    cut_off_contacts: 8,
+    contacts_across: 8,
     estimating: 30,
     accuracy: Accuracy { median: 44.0, median_miss: 0.125, ninetieth_miss: 0.5 },
   }

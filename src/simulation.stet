@@ -61,8 +61,8 @@ pub fn run(steps: [Step], settings: Settings, seed: Int, row_every: Positive, pr
 
 fn print_rows(whole: Cluster, print: fn(Str)) {
   is_split = whole.is_split()
-  print(report.row(whole.round, if is_split { "A" } else { "all" }, survey.of_side(whole, :main)))
+  print(report.row(whole.round, if is_split { "A" } else { "all" }, survey.of_side(whole, :a)))
   if is_split {
-    print(report.row(whole.round, "B", survey.of_side(whole, :cut_off)))
+    print(report.row(whole.round, "B", survey.of_side(whole, :b)))
   }
 }

@@ -1,5 +1,5 @@
 import ./churn { Rate }
-import ./cluster { Side }
+import ./member { Side }
 import ./network { Percent }
 import ./plan { Share }
 
@@ -49,7 +49,7 @@ fn plan_of(events: [Event]) -> List<Step> {
 }
 
 // Takes the same steps on a second cluster, and says what happened to it. The numbers of nodes that
-// failed or were cut off come from counting its members.
+// failed or went to side B come from counting its members.
 fn retold(steps: [Step], chosen: Settings, seed: Int, row_every: Int) -> List<Text> {
   var twin = Cluster(chosen, seed), lingering = Lingering(), rounds_run = 0, side_b = 0
   var lines: List<Text> = [report.groups, report.headings()]
@@ -73,11 +73,7 @@ fn retold(steps: [Step], chosen: Settings, seed: Int, row_every: Int) -> List<Te
         lingering.observe(twin)
         rounds_run += 1
         if left > 0 and rounds_run % row_every != 0 { continue }
-        rows: List<(Text, Side)> = if side_b > 0 {
-          [("A", :main), ("B", :cut_off)]
-        } else {
-          [("all", :main)]
-        }
+        rows: List<(Text, Side)> = if side_b > 0 { [("A", :a), ("B", :b)] } else { [("all", :a)] }
 
         for (label, side) in rows {
           lines.push(report.row(rounds_run, label, survey.of_side(twin, side)))
@@ -104,7 +100,7 @@ fn retold(steps: [Step], chosen: Settings, seed: Int, row_every: Int) -> List<Te
       }
       :split(share) => {
         _ = twin.split(share)
-        side_b = live.count(address => twin.members[address].side == :cut_off)
+        side_b = live.count(address => twin.members[address].side == :b)
         expect side_b == live.size * share / 100
         lines.push("-- the network split, with {report.nodes(side_b)} on side B")
       }

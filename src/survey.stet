@@ -2,8 +2,9 @@
 import graph
 import math
 import sorted
-import ./cluster { Cluster, Side }
+import ./cluster { Cluster }
 import ./contacts { Address }
+import ./member { Side }
 import ./sightings { Estimate }
 
 // How many of the side's lists hold each of its live nodes.
@@ -18,7 +19,7 @@ pub data Survey {
   known_by: KnownBy?,
   contacts: Int,
   dead_contacts: Int,
-  cut_off_contacts: Int,  // live, but on the other side
+  contacts_across: Int,  // live, but on the other side, which the report calls cut-off
   estimating: Int,
   accuracy: Accuracy?,
 }
@@ -50,14 +51,14 @@ fn measure(nodes: [Beliefs], is_live: fn(Address) -> Bool) -> Survey {
   for place, beliefs in nodes { places[beliefs.address] = place }
 
   var holders = List.filled(nodes.size, 0), groups = graph.UnionFind()
-  var dead_contacts = 0, cut_off_contacts = 0
+  var dead_contacts = 0, contacts_across = 0
   for place, beliefs in nodes {
     for address in beliefs.known {
       if places.get(address) is some(other) {
         holders[other] += 1
         _ = groups.union(place, other)
       } else if is_live(address) {
-        cut_off_contacts += 1
+        contacts_across += 1
       } else {
         dead_contacts += 1
       }
@@ -78,7 +79,7 @@ fn measure(nodes: [Beliefs], is_live: fn(Address) -> Bool) -> Survey {
     known_by: spread(holders),
     contacts: nodes.sum(beliefs => beliefs.known.size),
     dead_contacts,
-    cut_off_contacts,
+    contacts_across,
     estimating: estimates.size,
     accuracy: accuracy(estimates, F64(nodes.size)),
   }

@@ -17,7 +17,7 @@ test "a survey matches one that was worked out by hand" {
     known_by: KnownBy { least: 0, mean: 1.0, most: 2, deviation: 1.0 },
     contacts: 7,
     dead_contacts: 2,
-    cut_off_contacts: 1,
+    contacts_across: 1,
     estimating: 3,
     accuracy: Accuracy { median: 5.0, median_miss: 0.5, ninetieth_miss: 0.9 },
   }
@@ -57,7 +57,7 @@ const settings = Settings {
 
 fn expect_healthy(found: Survey, live: Int) {
   expect found.live == live and found.islands == 1
-  expect found.dead_contacts == 0 and found.cut_off_contacts == 0
+  expect found.dead_contacts == 0 and found.contacts_across == 0
 
   // Lists that were drawn at random would give a deviation near the square root of the mean.
   expect found.known_by is some(known) and known.least > 0 and known.deviation < known.mean.sqrt()
@@ -73,20 +73,20 @@ test "evenness and estimates recover from a mass failure, a split and its healin
   var whole = Cluster(settings, 1)
   whole.join(200)
   run(edit whole, 50)
-  expect_healthy(of_side(whole, :main), 200)
+  expect_healthy(of_side(whole, :a), 200)
 
   _ = whole.fail_nodes(40)
   run(edit whole, 50)
-  expect_healthy(of_side(whole, :main), 120)
+  expect_healthy(of_side(whole, :a), 120)
 
   _ = whole.split(40)
   run(edit whole, 50)
-  expect_healthy(of_side(whole, :main), 72)
-  expect_healthy(of_side(whole, :cut_off), 48)
+  expect_healthy(of_side(whole, :a), 72)
+  expect_healthy(of_side(whole, :b), 48)
 
   whole.heal()
   run(edit whole, 60)
-  expect_healthy(of_side(whole, :main), 120)
+  expect_healthy(of_side(whole, :a), 120)
 }
 
 type Survivors = Int where 2 <= it <= 16
@@ -104,7 +104,7 @@ test "a break of any kind and length leaves no lasting island, though most intro
   run(edit whole, 15)
   _ = whole.fail_nodes(75)
   run(edit whole, 30)
-  before = of_side(whole, :main).islands
+  before = of_side(whole, :a).islands
 
   match kind {
     :outage => whole.set_loss(100)
@@ -118,10 +118,10 @@ test "a break of any kind and length leaves no lasting island, though most intro
   // A check-in may go to a dead node, so a small island can need many of them.
   for _ in 0..50 {
     run(edit whole, 20)
-    if of_side(whole, :main).islands <= before { break }
+    if of_side(whole, :a).islands <= before { break }
   }
 
-  expect of_side(whole, :main).islands <= before
+  expect of_side(whole, :a).islands <= before
 }
 
 type Share = Int where 20 <= it <= 80
@@ -130,13 +130,13 @@ type Restarts = List<Most> where it.size <= 4
 
 test "restarts during a split leave no lasting island" (
   seed: u32,
-  cut_off: Share,
+  share_on_b: Share,
   restarts: Restarts,
 ) {
   var whole = Cluster(Settings { ..settings, keeps_contacts: each(false, true) }, seed)
   whole.join(20)
   run(edit whole, 10)
-  _ = whole.split(cut_off)
+  _ = whole.split(share_on_b)
   for share in restarts {
     run(edit whole, settings.max_age_rounds)
     _ = whole.fail_nodes(share)
@@ -147,10 +147,10 @@ test "restarts during a split leave no lasting island" (
   whole.heal()
   for _ in 0..50 {
     run(edit whole, 20)
-    if of_side(whole, :main).islands == 1 { break }
+    if of_side(whole, :a).islands == 1 { break }
   }
 
-  expect of_side(whole, :main).islands == 1
+  expect of_side(whole, :a).islands == 1
 }
 
 // The rest of this file recounts a running cluster in the plainest way. It shares no code with the
@@ -211,7 +211,7 @@ fn expect_recount(whole: Cluster, side: Side) {
   expect found.islands == count_islands(whole, ours)
   expect found.contacts == held.size
   expect found.dead_contacts == held.count(address => dead.has(address))
-  expect found.cut_off_contacts == held.count(address => theirs.has(address))
+  expect found.contacts_across == held.count(address => theirs.has(address))
   expect found.estimating == guesses.size
 
   expect (found.known_by is none) == ours.is_empty()
@@ -258,7 +258,8 @@ test "each side's survey matches a plain recount of its nodes" (
   whole.join(20)
   run(edit whole, 10)
 
-  // Every plan passes through a split in which both sides hold dead and cut-off contacts.
+  // Every plan passes through a split in which both sides hold dead contacts, and live ones across
+  // it.
   start: List<Event> = [:run(3), :split(40), :fail_nodes(20), :join(3), :run(2)]
   for event in start + events {
     match event {
