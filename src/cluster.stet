@@ -1,12 +1,10 @@
 // Runs many nodes on the simulated network. This module sees the truth, and the nodes never do.
 import random
 import ./contacts { Address, Contact, ContactList, SavedList, is_left_after }
+import ./introducers { covers_sides, is_with_introducer }
 import ./member { Member, Side }
 import ./network { Network, Percent }
 import ./node { Message, Node, Settings, ticks_per_round }
-
-// A new node has more than one introducer, so that it can still get back in when some have failed.
-const introducer_count = 3
 
 // A node that churn brought in is a newcomer until it has run this many rounds.
 const newcomer_rounds = 10
@@ -217,14 +215,6 @@ pub fn Cluster.is_newcomer(self, address: Address) -> Bool {
   @members[address].is_from_churn and @live_node(address).round() < newcomer_rounds
 }
 
-// Says that a node is live, and on its first introducer's side, or side A if it has none.
-spec fn is_with_introducer(members: [Member], address: Int) -> Bool {
-  member = members.get(address) else return false
-  running = member.node else return false
-  first = running.introducers.first() else return member.side == :a
-  first < address and members[first].side == member.side
-}
-
 // Each new node is introduced to live nodes that came before it, and starts on the first one's
 // side.
 pub fn Cluster.join(edit self, count: Size, is_from_churn: Bool = false) {
@@ -232,12 +222,12 @@ pub fn Cluster.join(edit self, count: Size, is_from_churn: Bool = false) {
   claim every address in old @members.size..@members.size { is_with_introducer(@members, address) }
 
   for _ in 0..count {
-    introducers = @rng.sample(@live, introducer_count)
-    side = if introducers.first() is some(first) { @members[first].side } else { Side.a }
+    drawn = introducers.for_new_node(@live, edit @rng)
+    side = if drawn.first() is some(first) { @members[first].side } else { Side.a }
     address = @members.size
     phase = @rng.below(ticks_per_round)
     @members.push(Member {
-      node: Node(address, @settings, introducers, phase),
+      node: Node(address, @settings, drawn, phase),
       side,
       phase,
       is_from_churn,
@@ -353,24 +343,6 @@ spec fn Cluster.introducers_of(self, address: Address) -> [Address] {
   @members.get(address)?.node?.introducers else []
 }
 
-spec fn is_any_on(side: Side, addresses: [Address], members: [Member]) -> Bool {
-  any address in addresses { members.get(address)?.side == side }
-}
-
-// Says that there's an introducer on each side that has a node that's `live`, or already `back`.
-spec fn covers_sides(
-  introducers: [Address],
-  live: [Address],
-  back: [Address],
-  members: [Member],
-) -> Bool {
-  every side: Side {
-    if is_any_on(side, live, members) or is_any_on(side, back, members) {
-      is_any_on(side, introducers, members)
-    }
-  }
-}
-
 // Brings back a share of the nodes that are down, rounded down, and returns their addresses.
 pub fn Cluster.revive(edit self, share: Percent) -> List<Address> {
   claim result.size == old @down.size * share / 100 and result.all_distinct(address => address)
@@ -399,8 +371,8 @@ pub fn Cluster.revive(edit self, share: Percent) -> List<Address> {
   returning = @rng.sample(@down, @down.size * share / 100).sorted()
   if returning.is_empty() { return [] }
 
-  introducers = draw_introducers(returning, @live, @members, edit @rng)
-  prove every at, address in returning { not introducers[at].has(address) }
+  drawn = introducers.for_returning_nodes(returning, @live, @members, edit @rng)
+  prove every at, address in returning { not drawn[at].has(address) }
   for at, address in returning {
     // Each node that's back has used up its saved list, and the rest are as they were.
     invariant every other in 0..old @members.size {
@@ -421,14 +393,14 @@ pub fn Cluster.revive(edit self, share: Percent) -> List<Address> {
       }
     }
 
-    invariant every place, other in returning[..at] { @introducers_of(other) == introducers[place] }
+    invariant every place, other in returning[..at] { @introducers_of(other) == drawn[place] }
 
     edit member = @members[address]
     member.life += 1
     member.is_from_churn = false
-    var restarted = Node(address, @settings, introducers[at], member.phase, member.life)
+    var restarted = Node(address, @settings, drawn[at], member.phase, member.life)
     if @saved.swap_remove(address) is some(saved) { restarted.reload(saved.as_of(@network.now)) }
-    prove restarted.introducers == introducers[at]
+    prove restarted.introducers == drawn[at]
     member.node = restarted
     @live.push(address)
     @failed_at = proof_only(@failed_at.without(address))
@@ -436,49 +408,6 @@ pub fn Cluster.revive(edit self, share: Percent) -> List<Address> {
 
   @down.retain(address => @members[address].node is none)
   returning
-}
-
-// Draws the introducers of each node that comes back, in turn. It has forgotten its former
-// contacts, so without one across a split, the sides might never rejoin.
-fn draw_introducers(
-  returning: [Address],
-  live: [Address],
-  members: [Member],
-  edit rng: random.Rng,
-) -> List<List<Address>> {
-  claim result.size == returning.size
-  claim every at, drawn in result { covers_sides(drawn, live, returning[..at], members) }
-  claim every at, drawn in result {
-    every introducer in drawn { live.has(introducer) or returning[..at].has(introducer) }
-  }
-
-  var by_side = Side.all.map(side => live.filter(address => members[address].side == side))
-  var introducers = List<List<Address>>()
-  for at, address in returning {
-    invariant by_side.size == 2 and introducers.size == at
-    invariant every side: Side, other: Address {
-      by_side[Int(side)].has(other)
-        == ((live.has(other) or returning[..at].has(other)) and members.get(other)?.side == side)
-    }
-
-    invariant every place, drawn in introducers {
-      covers_sides(drawn, live, returning[..place], members)
-    }
-
-    own = members[address].side
-    (neighbors, across) = (by_side[Int(own)][..], by_side[Int(own.other())][..])
-    introducers.push(
-      if neighbors.is_empty() {
-        rng.sample(across, introducer_count)
-      } else {
-        rng.sample(neighbors, introducer_count) + rng.sample(across, 1)
-      }
-    )
-
-    by_side[Int(own)].push(address)
-  }
-
-  introducers
 }
 
 // Moves a share of the live nodes to side B, and returns how many that is.
