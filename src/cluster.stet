@@ -5,20 +5,10 @@ import ./introducers { covers_sides, is_with_introducer }
 import ./member { Member, Side }
 import ./network { Network, Percent }
 import ./node { Message, Node, Settings, ticks_per_round }
+import ./swap_counts { SwapCounts }
 
 // A node that churn brought in is a newcomer until it has run this many rounds.
 const newcomer_rounds = 10
-
-// A swap is lost halfway if its partner has acted on the request and the reply never arrives. It's
-// answered late if the reply reaches a node that has begun a later round or life, and so has given
-// it up.
-pub data SwapCounts {
-  started: Size = 0,
-  answered: Size = 0,
-  answered_late: Size = 0,
-  lost_outbound: Size = 0,
-  lost_halfway: Size = 0,
-}
 
 type FailureTicks = SpecMap<Address, Int>
 
@@ -518,23 +508,9 @@ fn Cluster.deliver(edit self, message: Message) {
     == old @swaps.answered_late + if is_reply_heard and is_late { 1 } else { 0 }
 
   if @is_same_side(message.from, message.to) and edit @members[message.to].node is some(recipient) {
-    if message.kind == :reply {
-      if message.life != recipient.life or message.round < recipient.round() {
-        @swaps.answered_late += 1
-      } else {
-        @swaps.answered += 1
-      }
-    }
-
+    if message.kind == :reply { @swaps.count_reply(message, recipient) }
     if recipient.receive(message, edit @rng) is some(reply) { @send(reply) }
   } else {
     @swaps.count_lost(message.kind)
-  }
-}
-
-fn SwapCounts.count_lost(edit self, kind: node.Kind) {
-  match kind {
-    :request => @lost_outbound += 1
-    :reply => @lost_halfway += 1
   }
 }

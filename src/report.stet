@@ -1,9 +1,10 @@
 // Turns measurements into lines of text.
-import ./cluster { Cluster, SwapCounts }
+import ./cluster { Cluster }
 import ./contacts { Address }
 import ./lingering { Outcome }
 import ./node { ticks_per_round }
 import ./survey { Survey }
+import ./swap_counts { SwapCounts }
 
 // Rows are printed as the simulation runs, so the columns can't be fitted to what's in them.
 const columns: List<(Text, Int)> = [
@@ -92,10 +93,8 @@ pub fn linger_line(outcome: Outcome) -> Text {
 }
 
 pub fn swaps_line(swaps: SwapCounts) -> Text {
-  ended = swaps.answered + swaps.answered_late + swaps.lost_outbound + swaps.lost_halfway
-  under_way = swaps.started - ended
   "Swaps: {swaps.started} started, {swaps.answered} answered, {swaps.answered_late} answered late, "
-    + "{swaps.lost_outbound} lost outbound, {swaps.lost_halfway} lost halfway, {under_way} under way"
+    + "{swaps.lost_outbound} lost outbound, {swaps.lost_halfway} lost halfway, {swaps.under_way()} under way"
 }
 
 // Describes one node as it sees itself, with its youngest contact first.

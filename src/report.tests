@@ -1,7 +1,7 @@
-import ./cluster { SwapCounts }
 import ./lingering { Outcome }
 import ./node { Settings }
 import ./survey { Accuracy, KnownBy, Survey }
+import ./swap_counts { SwapCounts }
 
 test share {
   0, 0       => "-"
