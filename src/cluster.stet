@@ -1,10 +1,11 @@
 // Runs many nodes on the simulated network. This module sees the truth, and the nodes never do.
 import random
-import ./contacts { Address, Contact, ContactList, SavedList, is_left_after }
+import ./contacts { Address, Contact, ContactList }
 import ./introducers { covers_sides, is_with_introducer }
 import ./member { Member, Side }
 import ./network { Network, Percent }
 import ./node { Message, Node, Settings, ticks_per_round }
+import ./saved_lists { SavedList, SavedLists, is_left_after }
 import ./swap_counts { SwapCounts }
 
 // A node that churn brought in is a newcomer until it has run this many rounds.
@@ -17,7 +18,7 @@ pub type Cluster {
   pub readonly members: List<Member>,  // An address is an index here, and never goes to another.
   pub readonly live: List<Address>,  // Loop over these, since in a long run most members are dead.
   down: List<Address>,  // the dead that can come back, since churn didn't replace them
-  pub readonly saved: Map<Address, SavedList>,  // the lists of those, while they may hold anyone
+  pub readonly saved: SavedLists,  // the lists of those
   side_b: List<Address>,  // the members on that side, live or dead
   pub readonly network: Network,
   pub readonly round: Size,
@@ -34,7 +35,7 @@ pub type Cluster {
   claim every message: Message {
     if @network.holds(message) { is_truthful(message, message.sent_at, @failed_at) }
   }
-  claim every _, saved in @saved {
+  claim every _, saved in @saved.by_owner {
     are_truthful(saved.list.contacts, saved.saved_at, @failed_at)
   }
   // A node that has been dead for the age limit is in no list.
@@ -60,20 +61,20 @@ pub type Cluster {
     }
   }
   // Only a dead node has a saved list. It's the one that it had when it last failed, unchanged.
-  claim @settings.keeps_contacts or @saved.is_empty()
-  claim every address, saved in @saved { @failed_at.get(address) == saved.saved_at }
-  claim every _, saved in @saved {
+  claim @settings.keeps_contacts or @saved.by_owner.is_empty()
+  claim every address, saved in @saved.by_owner { @failed_at.get(address) == saved.saved_at }
+  claim every _, saved in @saved.by_owner {
     saved.list.max_age == @settings.max_age_rounds * ticks_per_round
   }
   claim every method {
-    every address, saved in @saved {
-      (old @saved).get(address) == saved or (old self).list_of(address) == saved.list
+    every address, saved in @saved.by_owner {
+      (old @saved.by_owner).get(address) == saved or (old self).list_of(address) == saved.list
     }
   }
   // A saved list is kept until its node comes back, or nothing is left of it.
   claim every method {
-    every address, saved in old @saved {
-      @saved.get(address) == saved
+    every address, saved in old @saved.by_owner {
+      @saved.by_owner.get(address) == saved
         or @live.has(address)
         or is_left_after([], saved.list, @network.now - saved.saved_at)
     }
@@ -124,7 +125,7 @@ spec fn Cluster.list_of(self, address: Address) -> ContactList? {
 
 // An empty list needn't be saved.
 spec fn Cluster.has_saved(self, had: ContactList?, address: Address) -> Bool {
-  had is some(list) and (list.contacts.is_empty() or @saved.get(address)?.list == list)
+  had is some(list) and (list.contacts.is_empty() or @saved.by_owner.get(address)?.list == list)
 }
 
 spec fn Cluster.starts_from(self, kept: SavedList?, address: Address) -> Bool {
@@ -179,7 +180,7 @@ pub fn Cluster.new(settings: Settings, seed: Int) -> Cluster {
     members: [],
     live: [],
     down: [],
-    saved: Map(),
+    saved: SavedLists(),
     side_b: [],
     network: Network(settings.max_delay_ticks),
     round: 0,
@@ -286,25 +287,26 @@ fn Cluster.stop(edit self, count: Size, saves_lists: Bool) -> List<Address> {
     invariant every other, tick in old @failed_at { @failed_at.get(other) == tick }
     invariant every other in @live { (@members[other].node is none) == failed[..at].has(other) }
 
+    // The lists that were saved before stay. This makes the proof much quicker.
+    invariant every other, saved in old @saved.by_owner { @saved.by_owner.get(other) == saved }
+
     // Each list is saved as it was, at the tick of its node's failure.
     invariant every other in failed[at..] { @list_of(other) == (old self).list_of(other) }
-    invariant every other, saved in @saved {
+    invariant every other, saved in @saved.by_owner {
       @failed_at.get(other) == saved.saved_at
         and are_truthful(saved.list.contacts, saved.saved_at, @failed_at)
     }
 
-    invariant every other, saved in @saved {
-      (old @saved).get(other) == saved or (old self).list_of(other) == saved.list
+    invariant every other, saved in @saved.by_owner {
+      (old @saved.by_owner).get(other) == saved or (old self).list_of(other) == saved.list
     }
 
     invariant if saves_lists {
       every other in failed[..at] { @has_saved((old self).list_of(other), other) }
     }
 
-    if saves_lists
-        and @members[address].node is some(running)
-        and not running.list.contacts.is_empty() {
-      @saved[address] = SavedList { list: running.list, saved_at: @network.now }
+    if saves_lists and @members[address].node is some(running) {
+      @saved.save(running.list, @network.now)
     }
 
     @members[address].node = none
@@ -346,11 +348,11 @@ pub fn Cluster.revive(edit self, share: Percent) -> List<Address> {
   }
 
   // Each starts from what's left of its saved list, or with nobody, and no other node changes.
-  claim every address in result { @starts_from((old @saved).get(address), address) }
+  claim every address in result { @starts_from((old @saved.by_owner).get(address), address) }
   claim every address in 0..old @members.size {
     result.has(address)
       or identical(@members[address], (old @members)[address])
-        and @saved.get(address) == (old @saved).get(address)
+        and @saved.by_owner.get(address) == (old @saved.by_owner).get(address)
   }
 
   // Each has an introducer on every side that had a live node when it came back.
@@ -368,12 +370,15 @@ pub fn Cluster.revive(edit self, share: Percent) -> List<Address> {
     invariant every other in 0..old @members.size {
       returning[..at].has(other)
         or identical(@members[other], (old @members)[other])
-          and @saved.get(other) == (old @saved).get(other)
+          and @saved.by_owner.get(other) == (old @saved.by_owner).get(other)
     }
 
-    invariant every other in returning[..at] { @starts_from((old @saved).get(other), other) }
+    invariant every other in returning[..at] {
+      @starts_from((old @saved.by_owner).get(other), other)
+    }
+
     invariant every other, tick in @failed_at { (old @failed_at).get(other) == tick }
-    invariant every _, saved in @saved {
+    invariant every _, saved in @saved.by_owner {
       are_truthful(saved.list.contacts, saved.saved_at, @failed_at)
     }
 
@@ -389,7 +394,7 @@ pub fn Cluster.revive(edit self, share: Percent) -> List<Address> {
     member.life += 1
     member.is_from_churn = false
     var restarted = Node(address, @settings, drawn[at], member.phase, member.life)
-    if @saved.swap_remove(address) is some(saved) { restarted.reload(saved.as_of(@network.now)) }
+    if @saved.withdraw(address, @network.now) is some(list) { restarted.reload(list) }
     prove restarted.introducers == drawn[at]
     member.node = restarted
     @live.push(address)
@@ -430,9 +435,7 @@ pub fn Cluster.run_round(edit self) {
 
   for _ in 0..ticks_per_round { @tick() }
   @round += 1
-
-  // A list that has been saved for the age limit has nobody left to reload.
-  @saved.retain((_, saved) => @network.now - saved.saved_at < saved.list.max_age)
+  @saved.drop_expired(@network.now)
 }
 
 fn Cluster.tick(edit self) {

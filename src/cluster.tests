@@ -477,7 +477,7 @@ test "a revival restores what's left of each node's last list, and changes no ot
 
     // Those that have just joined know nobody, and only a node that's down has a saved list.
     expect cluster.all_lists()[before.size..].all(list => list.is_empty())
-    expect cluster.saved.all((address, _) => cluster.down.has(address))
+    expect cluster.saved.by_owner.all((address, _) => cluster.down.has(address))
   }
 }
 
@@ -490,7 +490,7 @@ test "a node that comes back with no contacts left is just as it would be if non
     cluster.run(rounds_up)
     _ = cluster.fail_nodes(50)
     cluster.run(rounds_down)
-    expect cluster.saved.is_empty()
+    expect cluster.saved.by_owner.is_empty()
     _ = cluster.revive(100)
     cluster.run(15)
   }

@@ -22,9 +22,6 @@ pub type ContactList {
     @owner == old @owner and @limit == old @limit and @max_age == old @max_age
   }
 
-// A list as it was when its node failed, at the tick `saved_at`.
-pub data SavedList { list: ContactList, saved_at: Size }
-
 pub fn ContactList.new(owner: Address, limit: Positive, max_age: Size) -> ContactList {
   ContactList { owner, limit, max_age, contacts: [] }
 }
@@ -148,33 +145,4 @@ fn next_place(contacts: [Contact], edit spare: List<Address>) -> Int? {
   }
 
   none
-}
-
-// Says that `left` has just those of a list's contacts that last for this many ticks, each older by
-// exactly that.
-pub spec fn is_left_after(left: [Contact], list: ContactList, ticks: Int) -> Bool {
-  (every contact in left {
-    any before in list.contacts {
-      contact.address == before.address
-        and contact.age == before.age + ticks
-        and contact.given_at == before.given_at
-    }
-  })
-    and every before in list.contacts {
-      (before.age + ticks < list.max_age) == left.any(contact => contact.address == before.address)
-    }
-}
-
-// Returns what a node would reload at the tick `now`. The time that it was down counts, or else its
-// contacts would look younger than they are, and the dead could outlast the age limit.
-pub fn SavedList.as_of(self, now: Size) -> ContactList {
-  require @saved_at <= now
-  claim result.owner == @list.owner
-    and result.limit == @list.limit
-    and result.max_age == @list.max_age
-  claim is_left_after(result.contacts, @list, now - @saved_at)
-
-  var list = @list
-  list.grow_older(now - @saved_at)
-  list
 }

@@ -1,4 +1,5 @@
 import random
+import ./saved_lists { SavedList }
 
 fn contact(address: Address, age: Size) -> Contact { Contact { address, age } }
 

@@ -83,7 +83,7 @@ pub fn Lingering.observe(edit self, whole: Cluster) {
     for contact in whole.live_node(holder).list.contacts { @is_held[contact.address] = true }
   }
 
-  for _, saved in whole.saved {
+  for _, saved in whole.saved.by_owner {
     invariant @holds_no_long_dead(whole)
 
     for contact in saved.as_of(whole.network.now).contacts { @is_held[contact.address] = true }
