@@ -1,4 +1,5 @@
 import ./contacts { Address, Contact, Positive }
+import ./helpers { lists_of, run_rounds, with_ages }
 import ./network { Percent }
 import ./node { Kind, Message, Settings, ticks_per_round }
 
@@ -17,18 +18,7 @@ type Event =
 
 type Events = List<Event> where it.size <= 16
 
-const modest = Settings {
-  list_limit: 8,
-  swap_size: 3,
-  max_age_rounds: 16,
-  memory_rounds: 10,
-  min_repeats: 5,
-  max_delay_ticks: 3,
-}
-
-fn Cluster.run(edit self, rounds: Int) {
-  for _ in 0..rounds { @run_round() }
-}
+const modest = lists_of(8)
 
 fn Cluster.contacts_of(self, address: Address) -> List<Contact> {
   if @members[address].node is some(running) { running.list.contacts } else { [] }
@@ -42,7 +32,7 @@ fn Cluster.count_links(self, matches: fn(Address, Address) -> Bool) -> Int {
 fn settled(size: Positive, seed: Int) -> Cluster {
   var cluster = Cluster(modest, seed)
   cluster.join(size)
-  cluster.run(25)
+  run_rounds(edit cluster, 25)
   cluster
 }
 
@@ -143,7 +133,7 @@ test "lists fill up, and stay nearly full when many swaps are lost halfway" {
   expect cluster.swaps.lost_outbound == 0 and cluster.swaps.lost_halfway == 0
 
   cluster.set_loss(30)
-  cluster.run(40)
+  run_rounds(edit cluster, 40)
   expect cluster.count_links((_, _) => true) >= 60 * 7
   expect 400 < cluster.swaps.lost_halfway < 600  // It should be near 60 * 40 * 0.7 * 0.3.
 }
@@ -152,7 +142,7 @@ test "the dead are gone from every list by the age limit" {
   var cluster = settled(60, 2)
   expect cluster.fail_nodes(75).size == 45
   expect cluster.count_links((_, address) => not cluster.is_live(address)) > 0
-  cluster.run(modest.max_age_rounds)
+  run_rounds(edit cluster, modest.max_age_rounds)
   expect cluster.count_links((_, address) => not cluster.is_live(address)) == 0
 }
 
@@ -160,12 +150,12 @@ test "the sides of a split forget each other, and mix again once it heals" {
   var cluster = settled(60, 3)
   expect cluster.split(50) == 30
   cluster.join(10)
-  cluster.run(modest.max_age_rounds + 1)
+  run_rounds(edit cluster, modest.max_age_rounds + 1)
   sides = cluster.members.map(member => member.side)
   expect cluster.count_links((holder, address) => sides[holder] != sides[address]) == 0
 
   cluster.heal()
-  cluster.run(40)
+  run_rounds(edit cluster, 40)
   expect cluster.count_links((holder, address) => sides[holder] != sides[address]) > 70 * 3
 }
 
@@ -395,9 +385,9 @@ test "a node that comes back knows nothing, and begins its first round at the sa
   var cluster = Cluster(modest, 10)
   cluster.join(30)
   first_clocks = cluster.clocks_through_round()
-  cluster.run(25)
+  run_rounds(edit cluster, 25)
   _ = cluster.fail_nodes(100)
-  cluster.run(2)
+  run_rounds(edit cluster, 2)
   for address in cluster.revive(100) {
     expect cluster.contacts_of(address).is_empty()
     expect cluster.live_node(address).estimate() == :not_yet(0)
@@ -423,19 +413,14 @@ test "a reply is late if its swap began before its node failed, however quickly 
   // Every message that's now on its way belongs to an earlier self. Nothing is lost.
   before = cluster.swaps
   earlier_swaps = cluster.swaps_with(:request).size + cluster.swaps_with(:reply).size
-  cluster.run(6)
+  run_rounds(edit cluster, 6)
   expect cluster.swaps.lost_outbound == 0 and cluster.swaps.lost_halfway == 0
   late = cluster.swaps.answered_late - before.answered_late
   expect if max_delay_ticks <= 4 { late == earlier_swaps } else { late >= earlier_swaps }
 }
 
-// A Contact has a field that only proofs can see, so tests compare the other two.
-fn Cluster.ages_in_list(self, holder: Address) -> List<(Int, Int)> {
-  @contacts_of(holder).map(contact => (Int(contact.address), Int(contact.age)))
-}
-
 fn Cluster.all_lists(self) -> List<List<(Int, Int)>> {
-  List.filled_by(@members.size, holder => @ages_in_list(Size(holder)))
+  List.filled_by(@members.size, holder => with_ages(@contacts_of(Size(holder))))
 }
 
 // This notes each list as its node fails, and ages the notes by itself.
@@ -466,7 +451,7 @@ test "a revival restores what's left of each node's last list, and changes no ot
       :heal => cluster.heal()
       :loss(share) => cluster.set_loss(share)
       :run(rounds) => {
-        cluster.run(rounds)
+        run_rounds(edit cluster, rounds)
         for address in noted.keys() {
           noted[address] = noted[address]
             .map(((contact, age)) => (contact, age + rounds * 10))
@@ -487,12 +472,12 @@ test "a node that comes back with no contacts left is just as it would be if non
     [false, true].map(keeps_contacts => Cluster(Settings { ..modest, keeps_contacts }, 11))
   for edit cluster in clusters {
     cluster.join(30)
-    cluster.run(rounds_up)
+    run_rounds(edit cluster, rounds_up)
     _ = cluster.fail_nodes(50)
-    cluster.run(rounds_down)
+    run_rounds(edit cluster, rounds_down)
     expect cluster.saved.by_owner.is_empty()
     _ = cluster.revive(100)
-    cluster.run(15)
+    run_rounds(edit cluster, 15)
   }
 
   expect clusters[0].all_lists() == clusters[1].all_lists()

@@ -1,15 +1,8 @@
 import random
-import ./saved_lists { SavedList }
-
-fn contact(address: Address, age: Size) -> Contact { Contact { address, age } }
-
-// A Contact has a field that only proofs can see, so tests compare the other two.
-fn with_ages(listed: [Contact]) -> List<(Int, Int)> {
-  listed.map(one => (Int(one.address), Int(one.age)))
-}
+import ./helpers { contact, with_ages }
 
 // Node 0's list, with three places and an age limit of 10.
-fn list_of(contacts: [Contact]) -> ContactList {
+pub fn list_of(contacts: [Contact]) -> ContactList {
   var list = ContactList(0, 3, 10)
   list.merge(contacts, [])
   list
@@ -66,12 +59,4 @@ test "a pick has as many different contacts as it can, but none that's excluded"
   list = list_of([contact(1, 1), contact(2, 2), contact(3, 3)])
   expect list.pick(5, [2], edit rng).map(picked => picked.address).sorted() == [1, 3]
   expect list.pick(2, [9], edit rng).size == 2
-}
-
-test "a saved list keeps its order, and ages by the time since it was saved" {
-  saved = SavedList { list: list_of([contact(3, 6), contact(1, 9), contact(2, 1)]), saved_at: 50 }
-  expect with_ages(saved.as_of(50).contacts) == [(3, 6), (1, 9), (2, 1)]
-  expect with_ages(saved.as_of(53).contacts) == [(3, 9), (2, 4)]
-  expect with_ages(saved.as_of(54).contacts) == [(2, 5)]
-  expect saved.as_of(each(59, 1 << 50)).contacts.is_empty()
 }

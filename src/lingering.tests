@@ -1,5 +1,6 @@
 import ./cluster { Cluster }
-import ./contacts { Address, Contact, Positive }
+import ./contacts { Address, Positive }
+import ./helpers { contact, lists_of, run_rounds }
 import ./network { Percent }
 import ./node { Settings }
 
@@ -18,20 +19,13 @@ type Event =
 
 type Events = List<Event> where it.size <= 24
 
-const settings = Settings {
-  list_limit: 5,
-  swap_size: 2,
-  max_age_rounds: 10,
-  memory_rounds: 5,
-  min_repeats: 5,
-  max_delay_ticks: 8,
-}
+const settings = Settings { ..lists_of(5), memory_rounds: 5, max_delay_ticks: 8 }
 
 fn is_anywhere(address: Address, whole: Cluster) -> Bool {
   var found = whole.members.any(member => member.node is some(live) and live.list.has(address))
   whole.network.each_in_flight(message => {
     // The sender's own address goes at age 0, and each is charged the longest delay as it arrives.
-    for sent in message.contacts + [Contact { address: message.from, age: 0 }] {
+    for sent in message.contacts + [contact(message.from, 0)] {
       arrival_age = sent.age + whole.settings.max_delay_ticks
       if sent.address == address and arrival_age < whole.settings.max_age_rounds * 10 {
         found = true
@@ -49,7 +43,7 @@ test "each address lasts until the first round in which it's nowhere" (
 ) {
   var whole = Cluster(settings, seed), lingering = Lingering()
   whole.join(20)
-  for _ in 0..before { whole.run_round() }
+  run_rounds(edit whole, before)
   var remaining = whole.fail_nodes(50), lasted = List<Int>()
   lingering.follow(remaining, whole)
   for rounds in 0..=after {
@@ -153,7 +147,7 @@ test "a share has gone only once that many addresses have" {
 test "an address that only saved lists hold lingers until no node could reload it" (seed: u32) {
   var whole = Cluster(Settings { ..settings, keeps_contacts: true }, seed), lingering = Lingering()
   whole.join(20)
-  for _ in 0..12 { whole.run_round() }
+  run_rounds(edit whole, 12)
   failed = whole.fail_nodes(100)
   lingering.follow(failed, whole)
 

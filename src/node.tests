@@ -1,20 +1,13 @@
 import random
 import ./contacts { Address, Contact }
+import ./helpers { contact, lists_of, with_ages }
 
 const small = Settings {
-  list_limit: 3,
+  ..lists_of(3),
   swap_size: 2,
   max_age_rounds: 10,
   memory_rounds: 2,
   min_repeats: 2,
-  max_delay_ticks: 3,
-}
-
-fn contact(address: Address, age: Size) -> Contact { Contact { address, age } }
-
-// A Contact has a field that only proofs can see, so tests compare the other two.
-fn with_ages(listed: [Contact]) -> List<(Int, Int)> {
-  listed.map(one => (Int(one.address), Int(one.age)))
 }
 
 fn message(kind: Kind, from: Address, passed: List<Contact>, round: Int = 0) -> Message {

@@ -1,3 +1,4 @@
+import ./helpers { lists_of, run_rounds }
 import ./lingering { Outcome }
 import ./node { Settings }
 import ./survey { Accuracy, KnownBy, Survey }
@@ -90,18 +91,9 @@ expect swaps_line(SwapCounts {
 }) == "Swaps: 15 started, 5 answered, 4 answered late, 3 lost outbound, 2 lost halfway, 1 under way"
 
 test "a node is shown with its own estimate and contacts, youngest first and aged in rounds" {
-  settings = Settings {
-    list_limit: 4,
-    swap_size: 2,
-    max_age_rounds: 8,
-    memory_rounds: 10,
-    min_repeats: 4,
-    max_delay_ticks: 3,
-  }
-
-  var whole = Cluster(settings, 1)
+  var whole = Cluster(Settings { ..lists_of(4), min_repeats: 4 }, 1)
   whole.join(12)
-  for _ in 0..each(8, 14) { whole.run_round() }
+  run_rounds(edit whole, each(8, 14))
   for address, member in whole.members {
     running = member.node else panic("no node has failed")
     (belief, some(listed)) =

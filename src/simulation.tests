@@ -1,4 +1,5 @@
 import ./churn { Rate }
+import ./helpers { lists_of }
 import ./member { Side }
 import ./network { Percent }
 import ./plan { Share }
@@ -17,14 +18,7 @@ type Event =
 
 type Events = List<Event> where it.size <= 10
 
-const settings = Settings {
-  list_limit: 4,
-  swap_size: 2,
-  max_age_rounds: 8,
-  memory_rounds: 10,
-  min_repeats: 2,
-  max_delay_ticks: 6,
-}
+const settings = Settings { ..lists_of(4), min_repeats: 2, max_delay_ticks: 6 }
 
 // Makes a valid plan, which begins with a failure during a split.
 fn plan_of(events: [Event]) -> List<Step> {

@@ -1,5 +1,6 @@
 import ./cluster { Cluster }
 import ./contacts { Address }
+import ./helpers { lists_of, run_rounds }
 import ./network { Percent }
 import ./node { Settings }
 
@@ -46,14 +47,7 @@ test "with nobody live, there's nothing to measure" {
     is Survey { live: 0, islands: 0, known_by: none, accuracy: none, .. }
 }
 
-const settings = Settings {
-  list_limit: 12,
-  swap_size: 4,
-  max_age_rounds: 24,
-  memory_rounds: 20,
-  min_repeats: 10,
-  max_delay_ticks: 3,
-}
+const settings = Settings { ..lists_of(12), memory_rounds: 20, min_repeats: 10 }
 
 fn expect_healthy(found: Survey, live: Int) {
   expect found.live == live and found.islands == 1
@@ -65,27 +59,23 @@ fn expect_healthy(found: Survey, live: Int) {
   expect found.accuracy is some(judged) and judged.median_miss < 0.15
 }
 
-fn run(edit whole: Cluster, rounds: Int) {
-  for _ in 0..rounds { whole.run_round() }
-}
-
 test "evenness and estimates recover from a mass failure, a split and its healing" {
   var whole = Cluster(settings, 1)
   whole.join(200)
-  run(edit whole, 50)
+  run_rounds(edit whole, 50)
   expect_healthy(of_side(whole, :a), 200)
 
   _ = whole.fail_nodes(40)
-  run(edit whole, 50)
+  run_rounds(edit whole, 50)
   expect_healthy(of_side(whole, :a), 120)
 
   _ = whole.split(40)
-  run(edit whole, 50)
+  run_rounds(edit whole, 50)
   expect_healthy(of_side(whole, :a), 72)
   expect_healthy(of_side(whole, :b), 48)
 
   whole.heal()
-  run(edit whole, 60)
+  run_rounds(edit whole, 60)
   expect_healthy(of_side(whole, :a), 120)
 }
 
@@ -101,9 +91,9 @@ test "a break of any kind and length leaves no lasting island, though most intro
 ) {
   var whole = Cluster(settings, seed)
   whole.join(4 * survivors)
-  run(edit whole, 15)
+  run_rounds(edit whole, 15)
   _ = whole.fail_nodes(75)
-  run(edit whole, 30)
+  run_rounds(edit whole, 30)
   before = of_side(whole, :a).islands
 
   match kind {
@@ -111,13 +101,13 @@ test "a break of any kind and length leaves no lasting island, though most intro
     :split => { _ = whole.split(50) }
   }
 
-  run(edit whole, rounds)
+  run_rounds(edit whole, rounds)
   whole.set_loss(0)
   whole.heal()
 
   // A check-in may go to a dead node, so a small island can need many of them.
   for _ in 0..50 {
-    run(edit whole, 20)
+    run_rounds(edit whole, 20)
     if of_side(whole, :a).islands <= before { break }
   }
 
@@ -135,18 +125,18 @@ test "restarts during a split leave no lasting island" (
 ) {
   var whole = Cluster(Settings { ..settings, keeps_contacts: each(false, true) }, seed)
   whole.join(20)
-  run(edit whole, 10)
+  run_rounds(edit whole, 10)
   _ = whole.split(share_on_b)
   for share in restarts {
-    run(edit whole, settings.max_age_rounds)
+    run_rounds(edit whole, settings.max_age_rounds)
     _ = whole.fail_nodes(share)
     _ = whole.revive(100)
   }
 
-  run(edit whole, 10)
+  run_rounds(edit whole, 10)
   whole.heal()
   for _ in 0..50 {
-    run(edit whole, 20)
+    run_rounds(edit whole, 20)
     if of_side(whole, :a).islands == 1 { break }
   }
 
@@ -256,7 +246,7 @@ test "each side's survey matches a plain recount of its nodes" (
   var whole =
     Cluster(Settings { ..settings, list_limit, swap_size: 2, min_repeats: 2, keeps_contacts }, seed)
   whole.join(20)
-  run(edit whole, 10)
+  run_rounds(edit whole, 10)
 
   // Every plan passes through a split in which both sides hold dead contacts, and live ones across
   // it.
@@ -270,7 +260,7 @@ test "each side's survey matches a plain recount of its nodes" (
       :split(share) => { _ = whole.split(share) }
       :heal => whole.heal()
       :loss(share) => whole.set_loss(share)
-      :run(rounds) => run(edit whole, rounds)
+      :run(rounds) => run_rounds(edit whole, rounds)
     }
 
     for side in Side.all { expect_recount(whole, side) }
