@@ -1,21 +1,9 @@
 import ./contacts { Address, Contact, Positive }
-import ./helpers { lists_of, run_rounds, with_ages }
+import ./helpers { Event, Few, carry_out, lists_of, run_rounds, with_ages }
 import ./network { Percent }
 import ./node { Kind, Message, Settings, ticks_per_round }
 
-type Small = Int where 1 <= it <= 6
 type Delay = Int where 1 <= it <= 25
-
-type Event =
-  | join(Small)
-  | fail_nodes(Percent)
-  | replace(Percent)
-  | revive(Percent)
-  | split(Percent)
-  | heal
-  | loss(Percent)
-  | run(Small)
-
 type Events = List<Event> where it.size <= 16
 
 const modest = lists_of(8)
@@ -56,9 +44,9 @@ fn Cluster.expect_rules(self, now: Int, failed_at: Map<Address, Int>) {
 
 test "whatever happens, lists keep their rules and a dead node looks as old as it is" (
   seed: u32,
-  list_limit: Small,
-  swap_size: Small,
-  max_age_rounds: Small,
+  list_limit: Few,
+  swap_size: Few,
+  max_age_rounds: Few,
   max_delay_ticks: Delay,
   events: Events,
 ) {
@@ -76,20 +64,16 @@ test "whatever happens, lists keep their rules and a dead node looks as old as i
   start: List<Event> = [:join(6), :join(6), :run(6), :fail_nodes(25)]
   for event in start + events + [:run(6)] {
     match event {
-      :join(count) => cluster.join(count)
-      :fail_nodes(share) => for address in cluster.fail_nodes(share) { failed_at[address] = now }
-      :replace(share) => for address in cluster.replace(cluster.live.size * share / 100) {
-        failed_at[address] = now
-      }
-      :revive(share) => for address in cluster.revive(share) { _ = failed_at.swap_remove(address) }
-      :split(share) => { _ = cluster.split(share) }
-      :heal => cluster.heal()
-      :loss(share) => cluster.set_loss(share)
+      // Rounds go a tick at a time, so that the rules are checked in the middle of each too.
       :run(rounds) => for _ in 0..rounds * ticks_per_round {
         cluster.tick()
         now += 1
         cluster.expect_rules(now, failed_at)
       }
+      :revive(_) => for address in carry_out(edit cluster, event) {
+        _ = failed_at.swap_remove(address)
+      }
+      else => for address in carry_out(edit cluster, event) { failed_at[address] = now }
     }
   }
 }
@@ -198,7 +182,7 @@ test "a message arrives only if its recipient is live, and by then on its sender
 
 test "a new node gets three live introducers if there are that many, and the first one's side" (
   seed: u32,
-  founders: Small,
+  founders: Few,
   share_on_b: Percent,
   failing: Percent,
 ) {
@@ -400,7 +384,7 @@ test "a node that comes back knows nothing, and begins its first round at the sa
 test "a reply is late if its swap began before its node failed, however quickly it comes" (
   seed: u32,
   max_delay_ticks: Delay,
-  restarts: Small,
+  restarts: Few,
 ) {
   var cluster = Cluster(Settings { ..modest, max_delay_ticks }, seed)
   cluster.join(6)
@@ -426,7 +410,7 @@ fn Cluster.all_lists(self) -> List<List<(Int, Int)>> {
 // This notes each list as its node fails, and ages the notes by itself.
 test "a revival restores what's left of each node's last list, and changes no other" (
   seed: u32,
-  max_age_rounds: Small,
+  max_age_rounds: Few,
   events: Events,
 ) {
   keeps_contacts = each(false, true)
@@ -435,29 +419,20 @@ test "a revival restores what's left of each node's last list, and changes no ot
   start: List<Event> = [:join(6), :join(6), :run(6), :fail_nodes(50), :run(1), :revive(50)]
   for event in start + events + [:revive(100)] {
     before = cluster.all_lists()
+    affected = carry_out(edit cluster, event)
     match event {
-      :join(count) => cluster.join(count)
-      :fail_nodes(share) => for address in cluster.fail_nodes(share) {
+      :fail_nodes(_) => for address in affected {
         noted[address] = if keeps_contacts { before[address] } else { [] }
       }
-      :replace(share) => { _ = cluster.replace(cluster.live.size * share / 100) }
-      :revive(share) => {
-        revived = cluster.revive(share)
-        for address, list in cluster.all_lists() {
-          expect list == if revived.has(address) { noted[address] } else { before[address] }
-        }
+      :revive(_) => for address, list in cluster.all_lists() {
+        expect list == if affected.has(address) { noted[address] } else { before[address] }
       }
-      :split(share) => { _ = cluster.split(share) }
-      :heal => cluster.heal()
-      :loss(share) => cluster.set_loss(share)
-      :run(rounds) => {
-        run_rounds(edit cluster, rounds)
-        for address in noted.keys() {
-          noted[address] = noted[address]
-            .map(((contact, age)) => (contact, age + rounds * 10))
-            .filter(((_, age)) => age < max_age_rounds * 10)
-        }
+      :run(rounds) => for address in noted.keys() {
+        noted[address] = noted[address]
+          .map(((contact, age)) => (contact, age + rounds * 10))
+          .filter(((_, age)) => age < max_age_rounds * 10)
       }
+      else => {}
     }
 
     // Those that have just joined know nobody, and only a node that's down has a saved list.

@@ -2,6 +2,7 @@
 // but beside the test that it serves.
 import ./cluster { Cluster }
 import ./contacts { Address, Contact, Positive }
+import ./network { Percent }
 import ./node { Settings }
 
 // The settings of a small cluster, in the command's default proportions.
@@ -25,4 +26,33 @@ pub fn with_ages(listed: [Contact]) -> List<(Int, Int)> {
 
 pub fn run_rounds(edit whole: Cluster, rounds: Int) {
   for _ in 0..rounds { whole.run_round() }
+}
+
+pub type Few = Int where 1 <= it <= 6
+
+// Something that a generated test does to a cluster.
+pub type Event =
+  | join(Few)
+  | fail_nodes(Percent)
+  | replace(Percent)
+  | revive(Percent)
+  | split(Percent)
+  | heal
+  | loss(Percent)
+  | run(Few)
+
+// Returns the nodes that the event stopped or brought back.
+pub fn carry_out(edit whole: Cluster, event: Event) -> List<Address> {
+  match event {
+    :fail_nodes(share) => return whole.fail_nodes(share)
+    :replace(share) => return whole.replace(whole.live.size * share / 100)
+    :revive(share) => return whole.revive(share)
+    :join(count) => whole.join(count)
+    :split(share) => { _ = whole.split(share) }
+    :heal => whole.heal()
+    :loss(share) => whole.set_loss(share)
+    :run(rounds) => run_rounds(edit whole, rounds)
+  }
+
+  []
 }

@@ -1,23 +1,15 @@
 import ./cluster { Cluster }
 import ./contacts { Address, Positive }
-import ./helpers { contact, lists_of, run_rounds }
+import ./helpers { Event, carry_out, contact, lists_of, run_rounds }
 import ./network { Percent }
 import ./node { Settings }
 
 type Rounds = Int where 0 <= it <= 12
 type AgeLimit = Int where 1 <= it <= 4
 type Delay = Int where 1 <= it <= 45
-
-type Event =
-  | join
-  | fail_nodes(Percent)
-  | churn
-  | replace(Percent)
-  | revive(Percent)
-  | loss(Percent)
-  | run
-
 type Events = List<Event> where it.size <= 24
+type Place = Int where 1 <= it <= 24
+type Places = List<Place> where it.size <= 6
 
 const settings = Settings { ..lists_of(5), memory_rounds: 5, max_delay_ticks: 8 }
 
@@ -92,49 +84,54 @@ fn Followed.outcome(self) -> Outcome {
   Outcome { cause: @cause, round: @round, failed: @stopped.size, lasted, back_in_use }
 }
 
+// A churn step begins at the start, and again before the event at each of the `churn_places`.
 test "failures and churn that overlap are each followed until their addresses are nowhere or back" (
   seed: u32,
   events: Events,
+  churn_places: Places,
 ) {
   max_age_rounds: Positive = each(2, 10)
   keeps_contacts = each(false, true)
   var whole = Cluster(Settings { ..settings, max_age_rounds, keeps_contacts }, seed)
   var lingering = Lingering(), steps = List<Followed>()
-  start: List<Event> = [:join, :join, :run, :churn, :run, :run, :fail_nodes(50)]
-  for event in start + events {
+  whole.join(16)
+  whole.run_round()
+  start: List<Event> = [:run(2), :fail_nodes(50)]
+  for place, event in round_by_round(start + events) {
+    if place == 0 or churn_places.any(chosen => chosen == place) {
+      lingering.begin_churn(whole)
+      steps.push(Followed { cause: :churn, round: whole.round })
+    }
+
+    affected = carry_out(edit whole, event)
     match event {
-      :join => whole.join(8)
-      :loss(share) => whole.set_loss(share)
-      :run => {
-        whole.run_round()
-        lingering.observe(whole)
+      :run(_) => lingering.observe(whole)
+      :revive(_) => lingering.note_revived(affected)
+      :fail_nodes(_) => {
+        lingering.follow(affected, whole)
+        stopped = stopped_now(affected, whole)
+        steps.push(Followed { cause: :failure, round: whole.round, stopped })
       }
-      :fail_nodes(share) => {
-        failed = whole.fail_nodes(share)
-        lingering.follow(failed, whole)
-        steps.push(Followed {
-          cause: :failure,
-          round: whole.round,
-          stopped: stopped_now(failed, whole),
-        })
-      }
-      :revive(share) => lingering.note_revived(whole.revive(share))
-      :churn => {
-        lingering.begin_churn(whole)
-        steps.push(Followed { cause: :churn, round: whole.round })
-      }
-      :replace(share) => {
-        replaced = whole.replace(whole.live.size * share / 100)
-        lingering.follow_replaced(replaced, whole)
+      :replace(_) => {
+        lingering.follow_replaced(affected, whole)
         edit latest = steps.last_where(step => step.cause == :churn) else panic("no churn")
-        latest.stopped += stopped_now(replaced, whole)
+        latest.stopped += stopped_now(affected, whole)
       }
+      else => {}
     }
 
     for edit step in steps { step.search(whole) }
     expect lingering.outcomes()
       == steps.filter(step => not step.stopped.is_empty()).map(step => step.outcome())
   }
+}
+
+fn round_by_round(events: [Event]) -> List<Event> {
+  events.flat_map(event => if event is :run(rounds) {
+    List.filled(rounds, Event.run(1))
+  } else {
+    [event]
+  })
 }
 
 test "a share has gone only once that many addresses have" {

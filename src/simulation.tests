@@ -1,12 +1,12 @@
 import ./churn { Rate }
-import ./helpers { lists_of }
+import ./helpers { Few, lists_of }
 import ./member { Side }
 import ./network { Percent }
 import ./plan { Share }
 
-type Few = Int where 1 <= it <= 6
-
-type Event =
+// A step of a plan, kept small and valid. Unlike an Event, it can set a rate of churn or show a
+// node.
+type SmallStep =
   | join(Few)
   | run(Few)
   | fail_nodes(Percent)
@@ -16,16 +16,16 @@ type Event =
   | loss(Percent)
   | show(Few)
 
-type Events = List<Event> where it.size <= 10
+type SmallSteps = List<SmallStep> where it.size <= 10
 
 const settings = Settings { ..lists_of(4), min_repeats: 2, max_delay_ticks: 6 }
 
 // Makes a valid plan, which begins with a failure during a split.
-fn plan_of(events: [Event]) -> List<Step> {
+fn plan_of(drawn: [SmallStep]) -> List<Step> {
   var steps: List<Step> = [:join(16), :run(12), :split(40), :fail_nodes(25), :run(2)]
   var is_split = true
-  for event in events {
-    steps.push(match event {
+  for small in drawn {
+    steps.push(match small {
       :join(count) => :join(count)
       :run(rounds) => :run(rounds)
       :fail_nodes(share) => :fail_nodes(share)
@@ -36,7 +36,7 @@ fn plan_of(events: [Event]) -> List<Step> {
       :show(address) => :show(address)
     })
 
-    if event is :split_or_heal(_) { is_split = not is_split }
+    if small is :split_or_heal(_) { is_split = not is_split }
   }
 
   steps
@@ -119,9 +119,9 @@ fn retold(steps: [Step], chosen: Settings, seed: Int, row_every: Int) -> List<Te
 test "the report tells what happened, with the right round and side on each row" (
   seed: u32,
   row_every: Few,
-  events: Events,
+  drawn: SmallSteps,
 ) {
-  steps = plan_of(events)
+  steps = plan_of(drawn)
   var printed = List<Text>()
   chosen = Settings { ..settings, keeps_contacts: each(false, true) }
   run(steps, chosen, seed, row_every, line => printed.push(line))
@@ -150,9 +150,9 @@ fn is_accepted(steps: [Step]) -> Bool {
 test "a plan may show the last node that joins when it runs, and no later one" (
   seed: u32,
   rate: Rate,
-  events: Events,
+  drawn: SmallSteps,
 ) {
-  steps = plan_of([Event.churn(rate)] + events + [:run(2)])
+  steps = plan_of([SmallStep.churn(rate)] + drawn + [:run(2)])
 
   // Churn brings in a node for each one that the report says it replaced.
   var joined = 0

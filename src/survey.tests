@@ -1,7 +1,6 @@
 import ./cluster { Cluster }
 import ./contacts { Address }
-import ./helpers { lists_of, run_rounds }
-import ./network { Percent }
+import ./helpers { Event, Few, carry_out, lists_of, run_rounds }
 import ./node { Settings }
 
 test "a survey matches one that was worked out by hand" {
@@ -223,18 +222,6 @@ fn expect_recount(whole: Cluster, side: Side) {
   }
 }
 
-type Few = Int where 1 <= it <= 6
-
-type Event =
-  | join(Few)
-  | fail_nodes(Percent)
-  | replace(Percent)
-  | revive(Percent)
-  | split(Percent)
-  | heal
-  | loss(Percent)
-  | run(Few)
-
 type Events = List<Event> where it.size <= 12
 
 test "each side's survey matches a plain recount of its nodes" (
@@ -252,17 +239,7 @@ test "each side's survey matches a plain recount of its nodes" (
   // it.
   start: List<Event> = [:run(3), :split(40), :fail_nodes(20), :join(3), :run(2)]
   for event in start + events {
-    match event {
-      :join(count) => whole.join(count)
-      :fail_nodes(share) => { _ = whole.fail_nodes(share) }
-      :replace(share) => { _ = whole.replace(whole.live.size * share / 100) }
-      :revive(share) => { _ = whole.revive(share) }
-      :split(share) => { _ = whole.split(share) }
-      :heal => whole.heal()
-      :loss(share) => whole.set_loss(share)
-      :run(rounds) => run_rounds(edit whole, rounds)
-    }
-
+    _ = carry_out(edit whole, event)
     for side in Side.all { expect_recount(whole, side) }
   }
 }
