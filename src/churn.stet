@@ -1,6 +1,6 @@
 // Works out how many nodes a steady turnover replaces. Nothing here is random, so a plan can tell
 // before it runs which nodes will have joined.
-import ./contacts { Positive }
+import ./numbers { Positive }
 
 pub type Thousandths = Decimal(3)
 

@@ -6,8 +6,9 @@ import random
 import ./contacts { Address, Contact, ContactList }
 import ./introducers { covers_sides, is_with_introducer }
 import ./member { Member, Side }
-import ./network { Network, Percent }
+import ./network { Network }
 import ./node { Message, Node, Settings, ticks_per_round }
+import ./numbers { Percent, share_of }
 import ./saved_lists { SavedList, SavedLists, is_left_after }
 import ./swap_counts { SwapCounts }
 
@@ -136,9 +137,6 @@ pub fn Cluster.is_live(self, address: Address) -> Bool { @members[address].node 
 pub fn Cluster.live_node(self, address: Address) -> read Node {
   @members[address].node else panic("only a live node is looked up")
 }
-
-// Returns a share of the number of live nodes, rounded down.
-fn Cluster.share_of_live(self, share: Percent) -> Size { @live.size * share / 100 }
 
 // Chooses live nodes at random.
 fn Cluster.choose(edit self, count: Size) -> List<Address> {

@@ -1,7 +1,8 @@
 // The test of the rules that every change keeps, and the helpers that the parts' tests share.
-import ./contacts { Address, Contact, Positive }
+import ./contacts { Address, Contact }
 import ./helpers { Event, Few, carry_out, lists_of, run_rounds }
 import ./node { Kind, Settings, ticks_per_round }
+import ./numbers { Positive }
 
 type Delay = Int where 1 <= it <= 25
 type Events = List<Event> where it.size <= 16

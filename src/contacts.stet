@@ -1,8 +1,8 @@
 // The short list of other nodes that one node knows.
 import random
+import ./numbers { Positive }
 
 pub type Address = Size
-pub type Positive = Int where 1 <= it <= 1_000_000_000
 
 // The age is at least the number of ticks since the address's owner gave it out. That was at the
 // true tick `given_at`, which goes with each copy, and which no node can read.

@@ -1,9 +1,9 @@
 // What the tests of several modules use to set a scene. A model or a recount doesn't belong here,
 // but beside the test that it serves.
 import ./cluster { Cluster }
-import ./contacts { Address, Contact, Positive }
-import ./network { Percent }
+import ./contacts { Address, Contact }
 import ./node { Settings }
+import ./numbers { Percent, Positive }
 
 // The settings of a small cluster, in the command's default proportions.
 pub fn lists_of(list_limit: Positive) -> Settings {

@@ -1,8 +1,8 @@
 import ./cluster { Cluster }
-import ./contacts { Address, Positive }
+import ./contacts { Address }
 import ./helpers { Event, carry_out, contact, lists_of, run_rounds }
-import ./network { Percent }
 import ./node { Settings }
+import ./numbers { Percent, Positive }
 
 type Rounds = Int where 0 <= it <= 12
 type AgeLimit = Int where 1 <= it <= 4

@@ -2,8 +2,8 @@
 import cli
 import io
 import system
-import ./contacts { Positive }
 import ./node { Settings, ticks_per_round }
+import ./numbers { Positive }
 import ./plan
 import ./simulation
 

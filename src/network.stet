@@ -1,9 +1,7 @@
 // A simulated network, which delays, reorders and loses messages.
 import random
-import ./contacts { Positive }
 import ./node { Message }
-
-pub type Percent = Int where 0 <= it <= 100
+import ./numbers { Percent, Positive }
 
 pub type Network {
   pub readonly max_delay_ticks: Positive,

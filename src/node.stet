@@ -1,7 +1,8 @@
 // The rules that each node follows. A node reacts to two things, a tick of its own clock and a
 // message, and answers each with at most one message. It never needs to know another node's time.
 import random
-import ./contacts { Address, Contact, ContactList, Positive }
+import ./contacts { Address, Contact, ContactList }
+import ./numbers { Positive }
 import ./sightings { Estimate, Sighting, Sightings }
 
 // A node starts one swap in each round.

@@ -1,7 +1,7 @@
 // The steps that drive a simulation, which are written as in `join:1000 run:50 fail:30%`.
 import ./churn { Churn, Rate, Thousandths }
-import ./contacts { Address, Positive }
-import ./network { Percent }
+import ./contacts { Address }
+import ./numbers { Percent, Positive, share_of }
 
 // Each side of a split has some share.
 pub type Share = Int where 1 <= it <= 99
@@ -102,12 +102,12 @@ fn Progress.apply(edit self, step: Step) {
     }
     :run(rounds) => @joined += @churn.advance(@live, rounds)
     :fail_nodes(share) => {
-      failed = @live * share / 100
+      failed = share_of(@live, share)
       @live -= failed
       @down += failed
     }
     :revive(share) => {
-      revived = @down * share / 100
+      revived = share_of(@down, share)
       @down -= revived
       @live += revived
     }

@@ -2,7 +2,8 @@
 //
 // If addresses are drawn evenly from n nodes, one pair of sightings in n is a match. So the number
 // of pairs divided by the number of matches estimates n.
-import ./contacts { Address, Positive }
+import ./contacts { Address }
+import ./numbers { Positive }
 
 // `repeats` counts the sightings of an address that had been sighted before.
 pub type Estimate = not_yet(repeats: Int) | about(nodes: Int)

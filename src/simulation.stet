@@ -1,9 +1,9 @@
 // Carries out a plan on a cluster, and reports on it line by line.
 import ./churn { Churn }
 import ./cluster { Cluster }
-import ./contacts { Positive }
 import ./lingering { Lingering }
 import ./node { Settings }
+import ./numbers { Positive }
 import ./plan { Step }
 import ./report
 import ./survey

@@ -1,7 +1,7 @@
 import ./churn { Rate }
 import ./helpers { Few, lists_of }
 import ./member { Side }
-import ./network { Percent }
+import ./numbers { Percent }
 import ./plan { Share }
 
 // A step of a plan, kept small and valid. Unlike an Event, it can set a rate of churn or show a

@@ -39,7 +39,7 @@ pub fn Cluster.fail_nodes(edit self, share: Percent) -> List<Address> {
     every address in result { @has_saved((old self).list_of(address), address) }
   }
 
-  failed = @stop(@share_of_live(share), saves_lists: @settings.keeps_contacts)
+  failed = @stop(share_of(@live.size, share), saves_lists: @settings.keeps_contacts)
   @down.extend(failed)
   failed
 }

@@ -26,7 +26,7 @@ pub fn Cluster.revive(edit self, share: Percent) -> List<Address> {
     covers_sides(@introducers_of(address), old @live, result[..at], old @members)
   }
 
-  returning = @rng.sample(@down, @down.size * share / 100).sorted()
+  returning = @rng.sample(@down, share_of(@down.size, share)).sorted()
   if returning.is_empty() { return [] }
 
   drawn = introducers.for_returning_nodes(returning, @live, @members, edit @rng)

@@ -9,7 +9,7 @@ pub fn Cluster.is_split(self) -> Bool { not @side_b.is_empty() }
 
 // Moves a share of the live nodes to side B, and returns how many that is.
 pub fn Cluster.split(edit self, share: Percent) -> Size {
-  chosen = @choose(@share_of_live(share))
+  chosen = @choose(share_of(@live.size, share))
   for address in chosen { @members[address].side = :b }
   @side_b.extend(chosen)
   chosen.size
