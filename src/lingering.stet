@@ -92,7 +92,7 @@ pub fn Lingering.observe(edit self, whole: Cluster) {
   whole.network.each_in_flight(message => {
     invariant @holds_no_long_dead(whole)
 
-    if whole.settings.survives_trip(0) { @is_held[message.from] = true }
+    if whole.settings.sender_survives_trip() { @is_held[message.from] = true }
     for contact in message.contacts {
       if whole.settings.survives_trip(contact.age) { @is_held[contact.address] = true }
     }

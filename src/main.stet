@@ -2,7 +2,7 @@
 import cli
 import io
 import system
-import ./node { Settings, ticks_per_round }
+import ./node { Settings }
 import ./numbers { Positive }
 import ./plan
 import ./simulation
@@ -44,14 +44,7 @@ fn Options.settings(self) -> Settings {
   max_age_rounds = @max_age
     else Positive.of(2 * @contacts)
     else fail cli.invalid("shuffle", "with this many --contacts, give --max-age too")
-  if @delay >= max_age_rounds * ticks_per_round {
-    fail cli.invalid(
-      "shuffle",
-      "with this --delay, every address would arrive at or past --max-age",
-    )
-  }
-
-  Settings {
+  chosen = Settings {
     list_limit: @contacts,
     swap_size: @swap else @contacts.ceil_div(3),
     max_age_rounds,
@@ -60,6 +53,15 @@ fn Options.settings(self) -> Settings {
     max_delay_ticks: @delay,
     keeps_contacts: @keep_contacts,
   }
+
+  if not chosen.sender_survives_trip() {
+    fail cli.invalid(
+      "shuffle",
+      "with this --delay, every address would arrive at or past --max-age",
+    )
+  }
+
+  chosen
 }
 
 // Rows can be minutes apart, and one that waited in a buffer would be lost if the run were stopped.

@@ -43,10 +43,13 @@ pub data Settings {
   keeps_contacts: Bool = false,  // whether a node that comes back reloads its list
 }
 
+fn Settings.max_age_ticks(self) -> Size { @max_age_rounds * ticks_per_round }
+
 // Says whether an address that's sent at this age is still under the age limit when it arrives.
-pub fn Settings.survives_trip(self, age: Size) -> Bool {
-  age < @max_age_rounds * ticks_per_round - @max_delay_ticks
-}
+pub fn Settings.survives_trip(self, age: Size) -> Bool { age < @max_age_ticks() - @max_delay_ticks }
+
+// A sender's own address goes at age 0, so if that doesn't survive the trip, no address does.
+pub fn Settings.sender_survives_trip(self) -> Bool { @survives_trip(0) }
 
 pub type Kind = request | reply
 
@@ -156,7 +159,7 @@ pub fn Node.new(
   Node {
     settings,
     life,
-    list: ContactList(address, settings.list_limit, settings.max_age_rounds * ticks_per_round),
+    list: ContactList(address, settings.list_limit, settings.max_age_ticks()),
     introducers: introducers.filter(introducer => introducer != address),
     former_contacts: [],
     fresh_start_round: 1,
