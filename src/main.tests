@@ -13,6 +13,13 @@ pub fn report_of(arguments: Str) -> List<Text> {
   result.stdout.lines()[2..].map(line => line.words().list().join(" "))
 }
 
+// Runs the command and checks all of those lines. One that's indented continues the line above.
+pub fn expect_report(arguments: Str, expected: Str) {
+  with_tool(() => {
+    expect report_of(arguments).join("\n") == expected.replace("\n  ", " ")
+  })
+}
+
 test "a seed repeats its report, however often rows are printed" with scenarios {
   with_tool(() => {
     steps = "--contacts 6 loss:10% join:30 run:10 fail:30% split:50% run:5 heal run:5"
