@@ -1,12 +1,14 @@
 #!/bin/sh
 # README.md's figures are those that the program prints.
 set -eu
+. "$(dirname "$0")/helpers.sh"
 
 readme=$(dirname "$0")/../README.md
 
 # Checks that its table of estimates has this plan, with the figures of the plan's last row.
 expect_figures() {
-  figures=$("$PROGRAM" $1 | awk '$2 == "all" { last = $4 " | " $11 " | " $12 } END { print last }')
+  "$PROGRAM" $1 > out
+  figures=$(row_value "$(last_round)" all 'islands " | " have " | " median')
   grep -qxF "| \`$1\` | $figures |" "$readme" || { echo "README.md lacks $1: $figures"; exit 1; }
 }
 

@@ -1,20 +1,7 @@
 #!/bin/sh
 # Runs the built program, $PROGRAM, at sizes that are too slow for the other tests.
 set -eu
-
-# Checks an awk condition on the row for a round and a side, in the file out.
-expect_row() {
-  awk -v round="$1" -v side="$2" '
-    $1 == round && $2 == side {
-      live = $3; islands = $4; least = $5; mean = $6; sd = $8
-      dead = $9; cut_off = $10; have = $11; miss = $13 + 0
-      found = ('"$3"')
-    }
-    END { exit !found }' out || { echo "round $1, side $2: expected $3"; cat out; exit 1; }
-}
-
-mixed='islands == 1 && least > 0 && dead == "0%" && cut_off == "0%" && miss < 15'
-settled="$mixed"' && have == "100%"'
+. "$(dirname "$0")/helpers.sh"
 
 # With no steps, it runs the tour.
 "$PROGRAM" > out
@@ -25,7 +12,7 @@ expect_row 140 all "live == 1000 && $settled"
 expect_row 190 A "live == 700 && $settled"
 expect_row 190 B "live == 300 && $mixed"' && have == "93.3%"'
 expect_row 250 all "live == 1000 && $settled"
-grep -q '^Addresses of 500 nodes that failed at round 50: .* all gone after' out
+expect_line '^Addresses of 500 nodes that failed at round 50: .* all gone after'
 
 # The split leaves many on side B without a message for five rounds, so their estimates come later.
 "$PROGRAM" loss:2% join:1000 run:50 fail:50% run:50 join:500 run:40 split:30% run:60 > out
@@ -55,8 +42,8 @@ expect_row 625 all "live == 500 && $settled"
 "$PROGRAM" join:1000 run:40 churn:0.25% run:200 churn:0% fail:30% run:5 revive:100% run:75 > out
 expect_row 240 all 'live == 1000 && islands == 1 && dead + 0 > 1 && dead + 0 < 5 && miss < 15'
 expect_row 320 all "live == 1000 && $settled"
-grep -q '^Addresses of 500 nodes that churn replaced from round 40: .* all gone after' out
-grep -q '^Addresses of 300 nodes that failed at round 240: 299 back in use; .* all gone after' out
+expect_line '^Addresses of 500 nodes that churn replaced from round 40: .* all gone after'
+expect_line '^Addresses of 300 nodes that failed at round 240: 299 back in use; .* all gone after'
 
 # A large cluster is replaced whole, and then restarts whole during a split.
 "$PROGRAM" join:200000 churn:100% run:2 churn:0% split:25% fail:100% revive:100% run:1 > out
@@ -75,8 +62,8 @@ expect_row 45 all 'islands == 1 && least > 0 && sd < 3.5 && have == "0%"'
 "$PROGRAM" --keep-contacts join:20000 run:15 fail:100% run:10 revive:50% run:1 run:30 > out
 expect_row 26 all 'live == 10000 && dead + 0 > 30'
 expect_row 56 all 'live == 10000 && dead == "0%"'
-grep -q '^Addresses of 20,000 nodes that failed at round 15: 10000 back in use; ' out
-grep -q '; of the other 10000, half gone .* all gone after 40 rounds$' out
+expect_line '^Addresses of 20,000 nodes that failed at round 15: 10000 back in use; '
+expect_line '; of the other 10000, half gone .* all gone after 40 rounds$'
 
 # Each setting at its largest.
 most=1000000000
