@@ -45,10 +45,6 @@ None.
 - Whether a node starts over is judged after it has retired that round's stale and silent contacts.
   That round counts as its first again for the early check-ins, but its check-in of every 20 rounds
   stays where it was. Five rounds without a message change no check-in.
-- A cluster is usually one island again within 40 rounds of an outage's end, but that isn't promised.
-  A small island only rejoins when a check-in happens to draw a live node outside it. After
-  `join:1000 run:40 fail:50% run:60 loss:100% run:25 loss:0%` it takes 12 rounds on the default seed,
-  and at most 40 on seeds 1 to 200, except for 76 (41) and 143 (42).
 
 ### Sightings and estimates
 - A node's own address is no sighting, and nor is one that's dropped on arrival. Nor is a message's

@@ -1,38 +1,20 @@
 # Shuffled Address Books
 
-A peer sampling service, and a simulator that drives it. Each node keeps a short list of contacts.
-Once a round it swaps a few of them with its oldest contact, and retires that contact if no answer
-comes. It estimates the cluster's size from how often the addresses that it's passed repeat.
+This program simulates a peer sampling service, so that you can see how well one would work before
+you rely on it. Gossip protocols need random partners, but a large cluster can't give every node a
+list of all the others. So each node here keeps a short list of contacts, keeps trading them with
+other nodes, and estimates the cluster's size from how often it sees the same address.
 
-To find its way back after an outage or a split, a node now and then checks in with one of the
-introducers that it joined through, or one of its *former contacts*, the last three that it retired
-for silence. A survivor that remembers only dead nodes, and that nobody calls, stays alone. A node
-that begins a round with an empty list *starts over*: like a new one, it counts no sightings for
-nine rounds, while its list fills up. One that has had no message for five whole rounds also counts
-none for the next nine, since an outage drains lists long before it empties them.
+You give the program a plan of joins, failures and network splits. It reports how evenly the nodes
+are known, how long the addresses of dead nodes linger, and how far the estimates miss.
 
 ## Running it
 
+Build the program from the top of this project:
+
     stet build -o tmp/shuffle
-    tmp/shuffle           # a tour of joins, a mass failure and a split
-    tmp/shuffle --help    # the settings, such as the list's limit and the seed
 
-To make your own plan, give these steps in the order that they happen. A mistake in one is refused
-with exit code 2 before anything runs.
-
-| Step | What happens |
-|-|-|
-| `join:N` | N nodes join. Nodes are numbered from 0 |
-| `run:N` | N rounds pass |
-| `fail:P%` | That share of the live nodes stops without warning |
-| `revive:P%` | That share of the nodes that `fail` stopped, and that are still down, comes back |
-| `churn:P%` | Until the next `churn`, new nodes replace that share of the live ones before each round |
-| `split:P%` | That share, side B, is cut off from the rest, side A |
-| `heal` | The split ends |
-| `loss:P%` | From now on, the network loses that share of messages |
-| `show:NODE` | Prints a node's estimate, and its contacts with their ages in rounds |
-
-A percentage is whole, except that `churn`'s may have up to three digits after a point.
+In this plan, 1,000 nodes join and half of them fail. The network then splits in two, and heals.
 
 ```
 $ tmp/shuffle --every 20 join:1000 run:40 fail:50% run:60 split:30% run:60 heal run:60
@@ -61,11 +43,38 @@ Addresses of 500 nodes that failed at round 40: half gone after 28 rounds, 90% g
 Swaps: 129999 started, 113662 answered, 0 answered late, 15963 lost outbound, 187 lost halfway, 187 under way
 ```
 
+With no steps, `tmp/shuffle` runs a longer tour. `tmp/shuffle --help` lists the options, such as the
+length of a list and the seed. The same command always prints the same report.
+
+To make your own plan, give these steps in the order that they happen. A mistake in one is refused
+with exit code 2 before anything runs.
+
+| Step | What happens |
+|-|-|
+| `join:N` | N nodes join. Nodes are numbered from 0 |
+| `run:N` | N rounds pass |
+| `fail:P%` | That share of the live nodes stops without warning |
+| `revive:P%` | That share of the nodes that `fail` stopped, and that are still down, comes back |
+| `churn:P%` | Until the next `churn`, new nodes replace that share of the live ones before each round |
+| `split:P%` | That share of the live nodes becomes side B, and can't reach the rest, side A |
+| `heal` | The split ends |
+| `loss:P%` | From now on, the network loses that share of messages |
+| `show:NODE` | Prints a node's estimate, and its contacts with their ages in rounds. It must have joined by then, by `join` or by churn |
+
+A percentage is whole, except that `churn`'s may have up to three digits after a point.
+
+## Reading a report
+
+A line that begins with `--` is a step. Each row describes the live nodes after a round, and during
+a split each side has a row of its own. The last lines say how long dead addresses lingered, and how
+the swaps ended.
+
 - **islands** counts the groups of nodes that have no contact between them. It leaves out a group
   made only of *newcomers*, the nodes that churn brought in and that haven't yet run ten rounds.
 - **known by** is how many lists on its side hold each live node. A smaller standard deviation,
   `sd`, is more even. Lists of 20 that were drawn at random would give about 4.5.
-- **contacts** gives the shares of all contacts that are dead, or live but across the split.
+- **contacts** gives the shares of all contacts that are `dead`, and that are `cut-off`, which means
+  live but on the other side of a split.
 - **estimates** gives the share of nodes that have one, and their median. `miss` is the median
   distance from `live`, and `miss90` the 90th percentile. All three interpolate between neighbors.
 - A dead address is **gone** when no list, even a saved one, holds it, and no message holds a copy
@@ -77,14 +86,20 @@ Swaps: 129999 started, 113662 answered, 0 answered late, 15963 lost outbound, 18
   tick, or has failed and come back. It's **answered** when the reply comes sooner. Unless nodes come
   back, no reply is late with a `--delay` of 4 or less.
 
-An estimate rests on the last `--memory` rounds, so it trails a join by that long. It trails a
-failure or a split by up to `--max-age` rounds more, since the lost addresses are still passed on. On
-the small side of a split, many nodes go five rounds without a message, and lose theirs for a while.
+## How a node works
 
-With the other defaults, a memory of 30 suits up to about 5,000 nodes. At 10,000, most nodes have no
-estimate, and those that do were lucky in their repeats and guess low, so raise it. Each row recounts
-every sighting, so with a memory in the thousands, raise `--every` too. A run of 100,000 nodes for
-100 rounds takes about 50 seconds and 1.2 GB.
+Once a round, which is ten *ticks*, a node swaps a few contacts with its oldest one. It retires that
+contact if no answer comes, and drops any contact that reaches the age limit, `--max-age`. Each
+address that it's passed is a *sighting*, and the more of those repeat, the smaller its estimate is.
+
+To find its way back after an outage or a split, a node now and then *checks in*. It asks one of the
+*introducers* that it joined through, or one of its *former contacts*, the last three that it retired
+for silence. A survivor that remembers only dead nodes, and that nobody calls, stays alone.
+
+Lists that are filling up hold copies of each other, which would pass for the repeats of a tiny
+cluster. So a new node counts no sightings before its tenth round. A node that begins a round with an
+empty list *starts over*, and pauses its sightings for nine rounds. One that has had no message for
+five whole rounds pauses them too, since an outage drains lists long before it empties them.
 
 ### Nodes that come and go
 
@@ -121,8 +136,9 @@ Rounds don't slow down as replaced nodes pile up, but each of those keeps about 
 ### Keeping contacts through a restart
 
 With `--keep-contacts`, a node that `revive` brings back starts from the list that it had when it last
-failed. It keeps nothing else, so it still makes its early check-ins, and counts no sightings before
-its tenth round. Without the option, this plan ends with one node in 69 lists, and an `sd` of 8.9.
+failed, in the same order. It keeps nothing else, so it still checks in as a new node does, and counts
+no sightings before its tenth round. Churn saves no lists. Without the option, this plan ends with one
+node in 69 lists, and an `sd` of 8.9.
 
 ```
 $ tmp/shuffle --keep-contacts --every 40 join:1000 run:40 fail:100% revive:100% run:5
@@ -141,12 +157,22 @@ Swaps: 44999 started, 44234 answered, 393 answered late, 0 lost outbound, 0 lost
 A saved list ages while its node is down, and loses the contacts that reach `--max-age`. So a node
 that's down for that long comes back knowing nobody.
 
-A saved list counts in no column of a row. But an address in it may yet be reloaded, and so isn't
-gone. While many nodes stay down, dead addresses therefore linger for nearly all of `--max-age`, even
-once the `dead` column is at 0%. Until then each round also searches the saved lists, which costs far
-less than running their nodes did.
+A saved list isn't shown, and counts in no column of a row. But an address in it may yet be reloaded,
+and so isn't gone. While many nodes stay down, dead addresses therefore linger for nearly all of
+`--max-age`, even once the `dead` column is at 0%, and even if the plan has no `revive`. Until then
+each round also searches the saved lists, which costs far less than running their nodes did.
 
-### Where estimates go wrong
+## Where estimates go wrong
+
+An estimate rests on the last `--memory` rounds, so it trails a join by that long. It trails a
+failure or a split by up to `--max-age` rounds more, since the lost addresses are still passed on. On
+the small side of a split, many nodes go five rounds without a message, and lose theirs for a while.
+
+With the other defaults, a memory of 30 suits up to about 5,000 nodes. At 10,000, most nodes have no
+estimate, and those that do were lucky in their repeats and guess low, so raise it.
+
+Each row recounts every sighting, so with a memory in the thousands, raise `--every` too. A run of
+100,000 nodes for 100 rounds takes about 50 seconds and 1.2 GB.
 
 These figures are from the last row of each plan, on the default seed.
 
@@ -169,28 +195,30 @@ those seeds there are still islands 300 rounds after the churn stops.
 A short age limit, a long delay or short lists also make estimates far too low. With the first two,
 nearly every node has one, so `have` is no warning.
 
-## The code
+## How soon islands rejoin
 
-A node's rules are in src/node.stet, which uses src/contacts.stet and src/sightings.stet and knows
-nothing of the simulator. A gossip protocol would call its `sample` for a random partner. NOTES.md
-has the choices that the spec left open.
+A cluster is usually one island again within 40 rounds of an outage's end, but that isn't promised.
+A small island only rejoins when a check-in happens to draw a live node outside it. After
+`join:1000 run:40 fail:50% run:60 loss:100% run:25 loss:0%` it takes 12 rounds on the default seed,
+and at most 40 on seeds 1 to 200, except for seed 76, which takes 41, and seed 143, which takes 42.
+
+The sides of a split may stay apart after it heals, if nearly all nodes failed during it, or if churn
+replaced them many times over.
 
 ## What's proved
 
-The proofs are about the nodes and the simulated cluster. That the command hands them your options
-and steps, and prints what they did, is only tested. Below, a *tick* is a tenth of a round, and a
-*sighting* is an address that's passed to a node, which it counts toward its estimate.
+The proofs are about the nodes and the simulated cluster. They don't rule out a crash, and say
+nothing of a step that doesn't finish.
 
-Of one node, whatever messages it gets:
+These hold for one node, whatever messages it gets:
 
 - Its list never exceeds its limit, and never holds its owner, a duplicate or a contact that has
   reached the age limit.
 - Passing an address along never makes it look younger. The sender gives its age as listed, the
   receiver adds the longest that the trip can take, and each tick adds one. While a node holds an
   address, only a message from that address makes it younger.
-- If it knows anyone it starts a swap in each round, with its oldest contact unless a check-in is
-  due. When one is due, or it knows nobody, it asks an introducer or a former contact if it has
-  any. When a check-in is due is only tested.
+- If it knows anyone, it starts a swap in each round, with its oldest contact unless it's checking
+  in. When it's checking in, or knows nobody, it asks an introducer or a former contact if it has any.
 - Its former contacts are the last three different nodes, other than its introducers, that it took
   off its list for silence, and never include itself. Remembering one never gets it listed, passed
   on or sighted.
@@ -198,74 +226,93 @@ Of one node, whatever messages it gets:
   silent when the round ends. Any message from the partner, even a request, ends that silence.
 - In a swap it gives up only its partner and the contacts that it sent. It never takes a reply for
   the answer to another swap, even one that's late, repeated or asked for before it last failed.
-- No message makes its list shorter, and a late or repeated reply costs it no contact. Both need a
-  delay under the age limit, and the command refuses any other.
-- It counts no sighting in a round that it began with an empty list, or in the eight after it.
-- After five whole rounds without a message, it counts no sighting in the next nine.
-- It records and forgets exactly the sightings that NOTES.md describes, and says that it has no
-  estimate exactly when those have too few repeats.
+- So long as the longest delay is under the age limit, no message makes its list shorter, and a late
+  or repeated reply costs it no contact.
+- If it begins a round with an empty list, or after five whole rounds without a message, it counts no
+  sighting in that round or the next eight. Nor does it count any before its tenth round.
+- Outside those pauses it records every sighting, as NOTES.md defines one, and it forgets just those
+  that are older than its memory. It says that it has no estimate exactly when the rest have too few
+  repeats.
 - If one in N pairs of its sightings are of the same address, it estimates N other nodes, to the
   nearest whole number, and adds one for itself. It never estimates fewer others than it remembers
   sighting.
 
-Of the simulated cluster, through any joins, failures, revivals, churn, splits and losses:
+These hold for the simulated cluster, through any joins, failures, revivals, churn, splits and losses:
 
 - A message is either lost as it's sent, or arrives within the longest delay. At `loss:0%` none is
-  lost that way. The network never makes one up or changes one. That other settings of `loss` lose
-  the right share, and that no message arrives twice, are only tested.
+  lost that way. The network never makes one up or changes one.
+- A message that arrives across a split, or for a dead node, changes no node and isn't answered.
 - Every address in every list is at least as old as the true time since its owner gave that copy
   out. For one in a message or a saved list, that holds as of when it was sent or saved.
 - A node that has been dead for the age limit is in no live node's list, even one that was reloaded,
-  and a search for lingering addresses counts it as gone. That there's a search after every round,
-  and the number of rounds that it reports, are only tested.
+  and any search for lingering addresses counts it as gone.
 - Replacing nodes never changes how many are live, and a node that was replaced never comes back.
-  Churn works out exactly how many are due, fractions included, and never more than are live. That
-  this many are replaced before each round is only tested.
-- A revival brings back the right share of the nodes that the cluster has on record as down, and no
-  others. `fail` puts each node that it stops on that record. That it stays there until it comes
-  back, so that `revive:100%` misses nobody, is only tested.
-- A node that comes back has an introducer on each side that has a live node, counting those
-  that came back before it.
+  Churn works out exactly how many are due, fractions included, and never more than are live.
+- `fail` records each node that it stops as down. A revival brings back the right share of the nodes
+  that are on that record, and no others.
+- A node that comes back has an introducer on each side that has a live node, counting those that
+  came back before it.
 - No swap that a node began before it failed can pass for one that it begins after it comes back.
 - With `--keep-contacts`, a node comes back with just the contacts that it had when it last failed,
   each older by the time that it was down, less those that this takes to the age limit. Without
   it, no list is saved, and a node comes back knowing nobody. A revival changes no other node, and no
   other saved list.
-- A message that arrives across a split, or for a dead node, changes no node and isn't answered.
-  That every other message reaches its node is only tested.
 - After every round, the swaps that were started equal those that were answered, answered late or
   lost, plus the messages on their way. A reply that reaches its node is counted as late if the node
-  has come back or begun a later round, and otherwise as answered. Which kind of loss a swap had is
-  only tested.
+  has come back or begun a later round, and otherwise as answered.
 - A node that joins is on its first introducer's side, and healing puts every node on one side.
-
-The true times are kept in fields that only proofs can see, so no node can use them and they cost
-nothing. The proofs don't rule out a crash, and say nothing of a step that doesn't finish.
 
 ## What's only tested
 
-- Which contacts a swap sends, how many, and that they're taken in, including when swaps overlap.
-- That a new node gets three different live introducers, and that failures and splits take the
-  right share of the nodes.
-- That a node that comes back keeps its side and its ticks, starts afresh in all but its list and
-  gets the right number of live introducers, and which nodes are newcomers.
-- That a reloaded list keeps its order, that churn saves no list, and that saved lists count as
-  lingering but in no row.
-- That what's meant to be random is spread evenly, that nodes are known evenly, that estimates come
-  close, and that both recover from failures and splits. These are tested on fixed seeds, and
-  "Where estimates go wrong" and NOTES.md have cases where they don't hold.
-- That a cluster is one island again after an outage or a split, though most introducers are dead.
-  Small ones are tested on generated breaks, and the usual 40 rounds on one plan and seed. Restarts
-  during a split are tested on generated small clusters, and on one large plan with 40 seeds. It
-  doesn't always hold: the sides may stay apart if nearly all nodes fail during the split, or if churn
-  replaces them many times over.
-- The report. On generated plans, each side's figures are compared with a plain recount of its
-  nodes, lingering with a plain search, and the printed lines with a second run of the plan. Late
-  replies are compared with a timing of each swap by the true clock.
-- That the sample runs and the table of estimates above are what the program prints.
-- The reading of plans and options, that `show` accepts just the nodes that will have joined, and
-  that a seed repeats its report.
-- That a stopped run has written its lines so far, and that past failures, replaced nodes and a long
-  memory don't slow a round down, once any saved lists have reached the age limit.
+The command itself isn't proved, so only tests cover these:
+
+- It reads plans and options, hands them to the cluster, and refuses a `--delay` that isn't under the
+  age limit. `show` accepts just the nodes that will have joined, and a seed repeats its report.
+- It replaces the nodes that are due before each round, and searches for lingering addresses after it.
+- The report says what happened. On generated plans, each side's figures are compared with a plain
+  recount of its nodes, the rounds that addresses linger with a plain search, and the printed lines
+  with a second run of the plan. Late replies are compared with a timing of each swap by the true clock.
+- A stopped run has written its lines so far. Past failures, replaced nodes and a long memory don't
+  slow a round down, once any saved lists have reached the age limit.
+- The sample runs and the table of estimates on this page are what the program prints.
+
+The proofs also leave these parts of the nodes and the cluster to tests:
+
+- A node checks in at the right times. A swap sends the right contacts, and they're taken in, even
+  when swaps overlap.
+- The network loses the share of messages that `loss` sets, and delivers none twice. Every message
+  that isn't lost, and doesn't meet a split or a dead node, reaches its node. A lost swap is counted
+  under the right kind of loss.
+- A new node gets three different live introducers, and just the right nodes are newcomers. Failures
+  and splits take the right share of the nodes.
+- A failed node stays on record as down until it comes back, so `revive:100%` misses nobody. It keeps
+  its side and its ticks, starts afresh in all but its list, and gets the right number of live
+  introducers.
+- A reloaded list keeps its order, churn saves no list, and saved lists count as lingering but in no
+  row.
+
+How well the protocol works is only tested too, and the sections above give cases where it fails:
+
+- What's meant to be random is spread evenly. Nodes are known evenly, estimates come close, and both
+  recover from failures and splits. These are tested on fixed seeds.
+- A cluster is one island again after an outage or a split, though most introducers are dead. Small
+  clusters are tested on generated outages, splits and restarts. The usual 40 rounds are tested on one
+  plan and seed for an outage, and on one plan with 40 seeds for restarts during a split.
 
 Indexes and arithmetic that aren't proved safe are checked at run time.
+
+## The code
+
+To check a change, run `stet prove --thorough` and then `stet test --thorough --scripts`. NOTES.md has
+the rules that must always hold, and the finer ones that this page leaves out.
+
+- A node's rules are in src/node.stet, which uses src/contacts.stet and src/sightings.stet and knows
+  nothing of the simulator. A gossip protocol would call its `sample` for a random partner.
+- src/cluster.stet has the state of the simulated cluster and the claims about it, and the files in
+  src/cluster/ change it. The true times are kept in fields that only proofs can see, so no node can
+  use them and they cost nothing.
+- src/plan.stet reads a plan, and src/simulation.stet carries it out. src/survey.stet and
+  src/lingering.stet measure the cluster, and src/report.stet words the result.
+- A module's tests are beside it, and share src/helpers.tests. Those of the whole command are in
+  src/command/, by subject. The scripts in test/ run the built program at larger sizes, and
+  test/reports/ has whole reports that it must print byte for byte.
