@@ -29,9 +29,9 @@ const pause_rounds = 9
 // many whole rounds pauses its sightings too, though it doesn't start over.
 const max_silent_rounds = 5
 
-// The claims below take their numbers from NOTES.md, and don't name these constants, so that a slip
-// in one fails a proof. There 3 is the most former contacts, 5 the rounds of silence, and 8 the
-// rounds of a pause that follow its first.
+// The claims below have a bare 3 for the most former contacts, 5 for the rounds of silence, and 8
+// for the rounds of a pause that follow its first. They take those from NOTES.md and not from these
+// constants, so that a slip in a constant fails a proof.
 
 pub data Settings {
   list_limit: Positive,
